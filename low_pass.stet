@@ -1,0 +1,36 @@
+// The arithmetic of a first-order low-pass filter whose samples come at uneven intervals.
+
+import math { tau }
+import ./samples { is_in_range }
+
+// Returns how many seconds a filter with this cutoff trails behind steady movement.
+pub fn time_constant(cutoff: F64) -> F64 { 1.0 / (tau * cutoff) }
+
+// Returns the share of the output that a new reading gets, `seconds` after the last one.
+//
+// With this formula, steady movement is delayed by exactly the time constant, whatever the
+// intervals are. With the exponential one, the delay would depend on the sample rate.
+pub fn weight(seconds: F64, cutoff: F64) -> F64 { seconds / (seconds + time_constant(cutoff)) }
+
+// Moves each coordinate of `position` toward the reading's, by the share `weight`.
+pub fn smooth(edit position: [F64], reading: [F64], weight: F64) {
+  proved require position.size == reading.size and 0.0 <= weight <= 1.0
+  proved require is_in_range(position) and is_in_range(reading)
+
+  claim every axis, x in position { is_between(x, (old position)[axis], reading[axis]) }
+  claim is_in_range(position)
+
+  for axis, x in reading { position[axis] = blend(position[axis], x, weight) }
+}
+
+// Moves from `previous` toward `next` by the share `weight`.
+fn blend(previous: F64, next: F64, weight: F64) -> F64 {
+  proved require previous.abs() <= 1e50 and next.abs() <= 1e50 and 0.0 <= weight <= 1.0
+
+  claim is_between(result, previous, next)
+
+  // When the weight is near 1, rounding can carry the sum just past `next`.
+  (previous + weight * (next - previous)).clamp(min(previous, next), max(previous, next))
+}
+
+pub spec fn is_between(x: F64, a: F64, b: F64) -> Bool { a <= x <= b or b <= x <= a }

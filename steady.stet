@@ -1,0 +1,96 @@
+// Smooths the positions from a stylus, a touch screen or a hand controller, in any number of
+// dimensions.
+
+pub module
+
+must only panic explicitly
+
+import ./low_pass { is_between }
+import ./samples
+
+// The furthest from zero that a coordinate may be.
+pub const max_coordinate = samples.max_coordinate
+
+// How many coordinates a position has, which is at least 1.
+pub type Dimensions = samples.Dimensions
+
+// Why a sample was refused: `:time_did_not_advance`, `:wrong_dimensions` or `:bad_coordinate`.
+pub type Refusal = samples.Refusal
+
+pub type Hertz = F64 where it > 0.0 and it.is_finite()
+
+pub data Settings {
+  // The cutoff at rest. A lower one is steadier, and lags more in slow movement.
+  rest_cutoff: Hertz = 1.0,
+}
+
+// What the filter makes of the samples so far.
+pub data Estimate { position: List<F64> }
+
+pub type Filter {
+  // These may be changed at any time, and apply from the next sample.
+  pub settings: Settings,
+  pub readonly dimensions: Dimensions,
+  track: Track?,
+}
+  claim if @track is some(track) { track.estimate.position.size == @dimensions }
+
+// What a filter remembers once it has accepted a sample.
+type Track { time: Duration, estimate: Estimate }
+  claim samples.is_in_range(@estimate.position)
+
+pub fn Filter.new(dimensions: Dimensions, settings: Settings = Settings {}) -> Filter {
+  claim result.dimensions == dimensions and identical(result.settings, settings)
+  claim result.track is none
+
+  Filter { settings, dimensions, track: none }
+}
+
+// Takes the next sample, and returns the new estimate. `time` is when the device took the reading,
+// counted from any fixed moment. A sample that's refused changes nothing.
+pub fn Filter.update(edit self, time: Duration, reading: [F64]) -> Estimate fails Refusal {
+  spec before = old @track
+  spec advances = before is not some(last) or time > last.time
+  spec is_usable = reading.size == old @dimensions and samples.is_in_range(reading)
+
+  claim succeeds == (advances and is_usable)
+  claim if not advances { fails :time_did_not_advance }
+  claim if fails { identical(self, old self) }
+  claim @dimensions == old @dimensions and identical(@settings, old @settings)
+  claim if succeeds {
+    @track is some(now) and now.time == time and identical(now.estimate, result)
+  }
+
+  claim if succeeds and before is none { identical(result.position[..], reading) }
+  claim if succeeds and before is some(last) {
+    every axis, x in result.position { is_between(x, last.estimate.position[axis], reading[axis]) }
+  }
+
+  samples.check(time, reading, @track?.time, @dimensions)
+  if edit @track is some(track) {
+    track.follow(time, reading, @settings)
+    return track.estimate
+  }
+
+  track = Track.start(time, reading)
+  @track = track
+  track.estimate
+}
+
+// Returns the result of the last successful `update`, or none if there hasn't been one.
+pub fn Filter.estimate(self) -> Estimate? { @track?.estimate }
+
+fn Track.start(time: Duration, reading: [F64]) -> Track {
+  proved require samples.is_in_range(reading)
+
+  Track { time, estimate: Estimate { position: reading } }
+}
+
+fn Track.follow(edit self, time: Duration, reading: [F64], settings: Settings) {
+  proved require time > @time
+  proved require reading.size == @estimate.position.size and samples.is_in_range(reading)
+
+  seconds = (time - @time).float_seconds()
+  low_pass.smooth(edit @estimate.position, reading, low_pass.weight(seconds, settings.rest_cutoff))
+  @time = time
+}
