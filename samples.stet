@@ -28,6 +28,12 @@ pub fn check(time: Duration, reading: [F64], last_time: Duration?, dimensions: D
   if not reading.all(x => x.abs() <= max_coordinate) { fail Refusal.bad_coordinate }
 }
 
+// Whether more than `limit` passed between two samples.
+pub fn is_gap(earlier: Duration, later: Duration, limit: Duration) -> Bool {
+  // A difference of Durations is clamped to their range, and one of microseconds is exact.
+  later.micros() - earlier.micros() > limit.micros()
+}
+
 pub spec fn is_in_range(position: [F64]) -> Bool {
   every x in position { -max_coordinate <= x <= max_coordinate }
 }

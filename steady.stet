@@ -18,10 +18,13 @@ pub type Dimensions = samples.Dimensions
 pub type Refusal = samples.Refusal
 
 pub type Hertz = F64 where it > 0.0 and it.is_finite()
+pub type Gap = Duration where it > 0s
 
 pub data Settings {
   // The cutoff at rest. A lower one is steadier, and lags more in slow movement.
   rest_cutoff: Hertz = 1.0,
+  // After a longer gap than this between samples, the output restarts at the new reading.
+  max_gap: Gap = 250ms,
 }
 
 // What the filter makes of the samples so far.
@@ -51,6 +54,8 @@ pub fn Filter.new(dimensions: Dimensions, settings: Settings = Settings {}) -> F
 pub fn Filter.update(edit self, time: Duration, reading: [F64]) -> Estimate fails Refusal {
   spec before = old @track
   spec advances = before is not some(last) or time > last.time
+  spec restarts = before is not some(last)
+    or time.micros() > last.time.micros() + (old @settings).max_gap.micros()
   spec is_usable = reading.size == old @dimensions and samples.is_in_range(reading)
 
   claim succeeds == (advances and is_usable)
@@ -61,13 +66,13 @@ pub fn Filter.update(edit self, time: Duration, reading: [F64]) -> Estimate fail
     @track is some(now) and now.time == time and identical(now.estimate, result)
   }
 
-  claim if succeeds and before is none { identical(result.position[..], reading) }
+  claim if succeeds and restarts { identical(result.position[..], reading) }
   claim if succeeds and before is some(last) {
     every axis, x in result.position { is_between(x, last.estimate.position[axis], reading[axis]) }
   }
 
   samples.check(time, reading, @track?.time, @dimensions)
-  if edit @track is some(track) {
+  if edit @track is some(track) and not samples.is_gap(track.time, time, @settings.max_gap) {
     track.follow(time, reading, @settings)
     return track.estimate
   }
@@ -79,6 +84,14 @@ pub fn Filter.update(edit self, time: Duration, reading: [F64]) -> Estimate fail
 
 // Returns the result of the last successful `update`, or none if there hasn't been one.
 pub fn Filter.estimate(self) -> Estimate? { @track?.estimate }
+
+// Forgets every sample, so that the next one may have any time and is output exactly. Call it when
+// a new stroke begins, or when the device's clock has been set back.
+pub fn Filter.reset(edit self) {
+  claim identical(self, Filter.new(old @dimensions, old @settings))
+
+  @track = none
+}
 
 fn Track.start(time: Duration, reading: [F64]) -> Track {
   proved require samples.is_in_range(reading)

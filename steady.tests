@@ -49,3 +49,34 @@ test "an estimate that's kept isn't changed by later samples" {
   second = filter.update(8ms, [2.0])
   expect first.position == [1.0] and second.position[0] > 1.0
 }
+
+test "the output restarts after a gap longer than the limit, and not after one that equals it" {
+  var filter = Filter.new(1, Settings { max_gap: 100ms })
+  _ = filter.update(0s, [0.0])
+  expect filter.update(100ms, [7.0]).position[0] < 6.0
+  expect filter.update(200001us, [0.3]).position == [0.3]
+  expect filter.update(210ms, [7.0]).position[0] < 6.0
+}
+
+test "a refused sample doesn't shorten a gap" {
+  var filter = Filter.new(1, Settings { max_gap: 100ms })
+  _ = filter.update(0s, [0.0])
+  expect filter.update(60ms, [F64.nan()]) fails :bad_coordinate
+  expect filter.update(120ms, [5.0]).position == [5.0]
+}
+
+test "a gap can be longer than any Duration" {
+  longest = (1 << 60) * 1us
+  var filter = Filter.new(1, Settings { rest_cutoff: 1e-20, max_gap: longest })
+  _ = filter.update(-longest, [0.0])
+  expect filter.update(longest, [5.0]).position == [5.0]
+}
+
+test "a reset recovers from a timestamp in the far future" {
+  var filter = Filter.new(1)
+  _ = filter.update(1000h, [0.0])
+  expect filter.update(1s, [5.0]) fails :time_did_not_advance
+  filter.reset()
+  expect filter.estimate() is none
+  expect filter.update(1s, [5.0]).position == [5.0]
+}
