@@ -23,6 +23,23 @@ pub fn smooth(edit position: [F64], reading: [F64], weight: F64) {
   for axis, x in reading { position[axis] = blend(position[axis], x, weight) }
 }
 
+// Moves `velocity` toward that of a step between two readings, which took `seconds`.
+//
+// The step starts at the last reading. Starting it at the last output, as the 1€ filter does, would
+// count the lag as movement, and overstate the velocity.
+pub fn smooth_velocity(edit velocity: [F64], from: [F64], to: [F64], seconds: F64, cutoff: F64) {
+  proved require from.size == velocity.size and to.size == velocity.size
+  proved require is_bounded(velocity) and is_in_range(from) and is_in_range(to)
+  proved require 1e-6 <= seconds <= 1e13 and cutoff > 0.0
+
+  claim is_bounded(velocity)
+
+  share = weight(seconds, cutoff)
+  for axis, x in to {
+    velocity[axis] = blend(velocity[axis], (x - from[axis]) / seconds, share)
+  }
+}
+
 // Moves from `previous` toward `next` by the share `weight`.
 fn blend(previous: F64, next: F64, weight: F64) -> F64 {
   proved require previous.abs() <= 1e50 and next.abs() <= 1e50 and 0.0 <= weight <= 1.0
@@ -34,3 +51,8 @@ fn blend(previous: F64, next: F64, weight: F64) -> F64 {
 }
 
 pub spec fn is_between(x: F64, a: F64, b: F64) -> Bool { a <= x <= b or b <= x <= a }
+
+// Crossing the whole range of coordinates in a microsecond is slower than this.
+pub spec fn is_bounded(velocity: [F64]) -> Bool {
+  every v in velocity { v.abs() <= 1e47 }
+}

@@ -23,12 +23,18 @@ pub type Gap = Duration where it > 0s
 pub data Settings {
   // The cutoff at rest. A lower one is steadier, and lags more in slow movement.
   rest_cutoff: Hertz = 1.0,
+  // The cutoff for the velocity. A higher one notices starts and stops sooner, and is noisier.
+  velocity_cutoff: Hertz = 3.0,
   // After a longer gap than this between samples, the output restarts at the new reading.
   max_gap: Gap = 250ms,
 }
 
 // What the filter makes of the samples so far.
-pub data Estimate { position: List<F64> }
+pub data Estimate {
+  position: List<F64>,
+  // In the position's units per second. It's zero at a restart.
+  velocity: List<F64>,
+}
 
 pub type Filter {
   // These may be changed at any time, and apply from the next sample.
@@ -36,11 +42,13 @@ pub type Filter {
   pub readonly dimensions: Dimensions,
   track: Track?,
 }
-  claim if @track is some(track) { track.estimate.position.size == @dimensions }
+  claim if @track is some(track) { track.reading.size == @dimensions }
 
 // What a filter remembers once it has accepted a sample.
-type Track { time: Duration, estimate: Estimate }
-  claim samples.is_in_range(@estimate.position)
+type Track { time: Duration, reading: List<F64>, estimate: Estimate }
+  claim @estimate.position.size == @reading.size and @estimate.velocity.size == @reading.size
+  claim samples.is_in_range(@reading) and samples.is_in_range(@estimate.position)
+  claim low_pass.is_bounded(@estimate.velocity)
 
 pub fn Filter.new(dimensions: Dimensions, settings: Settings = Settings {}) -> Filter {
   claim result.dimensions == dimensions and identical(result.settings, settings)
@@ -66,7 +74,22 @@ pub fn Filter.update(edit self, time: Duration, reading: [F64]) -> Estimate fail
     @track is some(now) and now.time == time and identical(now.estimate, result)
   }
 
-  claim if succeeds and restarts { identical(result.position[..], reading) }
+  claim if succeeds {
+    result.position.size == @dimensions and result.velocity.size == @dimensions
+  }
+
+  claim if succeeds {
+    every x in result.position { x.is_finite() }
+  }
+
+  claim if succeeds {
+    every v in result.velocity { v.is_finite() }
+  }
+
+  claim if succeeds and restarts {
+    identical(result.position[..], reading) and every v in result.velocity { v == 0.0 }
+  }
+
   claim if succeeds and before is some(last) {
     every axis, x in result.position { is_between(x, last.estimate.position[axis], reading[axis]) }
   }
@@ -96,14 +119,23 @@ pub fn Filter.reset(edit self) {
 fn Track.start(time: Duration, reading: [F64]) -> Track {
   proved require samples.is_in_range(reading)
 
-  Track { time, estimate: Estimate { position: reading } }
+  estimate = Estimate { position: reading, velocity: List.filled(reading.size, 0.0) }
+  Track { time, reading, estimate }
 }
 
 fn Track.follow(edit self, time: Duration, reading: [F64], settings: Settings) {
   proved require time > @time
-  proved require reading.size == @estimate.position.size and samples.is_in_range(reading)
+  proved require reading.size == @reading.size and samples.is_in_range(reading)
 
   seconds = (time - @time).float_seconds()
+  low_pass.smooth_velocity(
+    edit @estimate.velocity,
+    @reading,
+    reading,
+    seconds,
+    settings.velocity_cutoff,
+  )
   low_pass.smooth(edit @estimate.position, reading, low_pass.weight(seconds, settings.rest_cutoff))
   @time = time
+  @reading = reading
 }

@@ -80,3 +80,39 @@ test "a reset recovers from a timestamp in the far future" {
   expect filter.estimate() is none
   expect filter.update(1s, [5.0]).position == [5.0]
 }
+
+// Moves from the origin at a steady velocity for 3 s, repeating the given intervals. Returns the
+// time of the last sample, and its estimate.
+fn glide(settings: Settings, velocity: [F64], intervals: [Duration]) -> (Duration, Estimate) {
+  var filter = Filter.new(velocity.size, settings), time = 0s
+  var estimate = filter.update(time, velocity.map(_ => 0.0))
+  while time < 3s {
+    for interval in intervals {
+      time += interval
+      estimate = filter.update(time, velocity.map(v => v * time.float_seconds()))
+    }
+  }
+
+  (time, estimate)
+}
+
+const sample_rates: List<List<Duration>> = [[1ms], [33ms], [1us, 17ms, 4ms, 90ms]]
+
+test "in steady movement the velocity is the true one, at any sample rate" {
+  (_, estimate) = glide(Settings {}, [300.0, -40.0], sample_rates[each(0..sample_rates.size)])
+  expect estimate.velocity[0].is_near(300.0, 1e-6) and estimate.velocity[1].is_near(-40.0, 1e-6)
+}
+
+test "two samples that come almost together don't make the velocity leap" {
+  var filter = Filter.new(1, Settings { velocity_cutoff: 10.0 / tau })
+  _ = filter.update(0s, [0.0])
+  expect filter.update(1us, [1.0]).velocity[0].is_near(10.0, 0.001)
+}
+
+test "a gap forgets the velocity" {
+  var filter = Filter.new(1)
+  _ = filter.update(0s, [0.0])
+  expect filter.update(10ms, [50.0]).velocity[0] > 0.0
+  expect filter.update(5s, [900.0]).velocity == [0.0]
+  expect filter.update(5010ms, [900.0]).velocity == [0.0]
+}
