@@ -40,6 +40,21 @@ pub fn smooth_velocity(edit velocity: [F64], from: [F64], to: [F64], seconds: F6
   }
 }
 
+pub fn speed(velocity: [F64]) -> F64 {
+  proved require is_bounded(velocity)
+
+  claim result >= 0.0
+
+  var squares = 0.0
+  for v in velocity {
+    invariant squares >= 0.0
+
+    squares += v * v
+  }
+
+  squares.sqrt()
+}
+
 // Moves from `previous` toward `next` by the share `weight`.
 fn blend(previous: F64, next: F64, weight: F64) -> F64 {
   proved require previous.abs() <= 1e50 and next.abs() <= 1e50 and 0.0 <= weight <= 1.0

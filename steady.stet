@@ -1,5 +1,6 @@
 // Smooths the positions from a stylus, a touch screen or a hand controller, in any number of
-// dimensions.
+// dimensions. It smooths heavily at rest, to remove jitter, and less as the speed rises, to keep
+// up.
 
 pub module
 
@@ -18,15 +19,28 @@ pub type Dimensions = samples.Dimensions
 pub type Refusal = samples.Refusal
 
 pub type Hertz = F64 where it > 0.0 and it.is_finite()
+pub type Gain = F64 where it >= 0.0 and it.is_finite()
 pub type Gap = Duration where it > 0s
 
+// The defaults suit positions in pixels.
 pub data Settings {
   // The cutoff at rest. A lower one is steadier, and lags more in slow movement.
   rest_cutoff: Hertz = 1.0,
+  // The hertz that are added to the cutoff for each unit per second of speed. A higher gain follows
+  // fast movement more closely, and 0 turns that off.
+  speed_gain: Gain = 0.02,
   // The cutoff for the velocity. A higher one notices starts and stops sooner, and is noisier.
   velocity_cutoff: Hertz = 3.0,
   // After a longer gap than this between samples, the output restarts at the new reading.
   max_gap: Gap = 250ms,
+}
+
+fn Settings.cutoff_at(self, speed: F64) -> F64 {
+  proved require speed >= 0.0
+
+  claim result >= @rest_cutoff
+
+  if @speed_gain == 0.0 { @rest_cutoff } else { @rest_cutoff + @speed_gain * speed }
 }
 
 // What the filter makes of the samples so far.
@@ -135,7 +149,10 @@ fn Track.follow(edit self, time: Duration, reading: [F64], settings: Settings) {
     seconds,
     settings.velocity_cutoff,
   )
-  low_pass.smooth(edit @estimate.position, reading, low_pass.weight(seconds, settings.rest_cutoff))
+
+  // All the axes share one cutoff, so that a slanted line isn't bent.
+  weight = low_pass.weight(seconds, settings.cutoff_at(low_pass.speed(@estimate.velocity)))
+  low_pass.smooth(edit @estimate.position, reading, weight)
   @time = time
   @reading = reading
 }

@@ -1,7 +1,7 @@
 import math { tau }
 
 // With this cutoff, the time constant is 100 ms.
-const tenth_of_a_second = Settings { rest_cutoff: 10.0 / tau }
+const tenth_of_a_second = Settings { rest_cutoff: 10.0 / tau, speed_gain: 0.0 }
 
 test "the first output is the first reading" {
   var filter = Filter.new(3)
@@ -67,7 +67,7 @@ test "a refused sample doesn't shorten a gap" {
 
 test "a gap can be longer than any Duration" {
   longest = (1 << 60) * 1us
-  var filter = Filter.new(1, Settings { rest_cutoff: 1e-20, max_gap: longest })
+  var filter = Filter.new(1, Settings { rest_cutoff: 1e-20, speed_gain: 0.0, max_gap: longest })
   _ = filter.update(-longest, [0.0])
   expect filter.update(longest, [5.0]).position == [5.0]
 }
@@ -115,4 +115,45 @@ test "a gap forgets the velocity" {
   expect filter.update(10ms, [50.0]).velocity[0] > 0.0
   expect filter.update(5s, [900.0]).velocity == [0.0]
   expect filter.update(5010ms, [900.0]).velocity == [0.0]
+}
+
+// Returns how many seconds the output ends up behind steady movement along the first axis.
+fn true_delay(settings: Settings, velocity: [F64], intervals: [Duration]) -> F64 {
+  (time, estimate) = glide(settings, velocity, intervals)
+  time.float_seconds() - estimate.position[0] / velocity[0]
+}
+
+test "the delay follows from the speed, whatever the direction and the sample rate" {
+  intervals = sample_rates[each(0..sample_rates.size)]
+  settings = Settings { rest_cutoff: 2.0, speed_gain: 0.1 }
+  (x, y) = each((80.0, 0.0), (-80.0, 0.0), (48.0, -64.0))
+  expect true_delay(settings, [x, y], intervals).is_near(1.0 / (tau * 10.0), 1e-9)
+}
+
+test "faster movement is delayed less" {
+  delays = [1.0, 10.0, 100.0, 1000.0, 10_000.0].map(v => true_delay(Settings {}, [v], [8ms]))
+  for i in 1..delays.size { expect delays[i] < delays[i - 1] }
+  expect delays[0] > 0.15 and delays[3] < 0.008
+}
+
+test "a higher speed never gets more smoothing" (
+  settings: Settings,
+  a: F64,
+  b: F64,
+  interval: Gap,
+) {
+  if a.is_nan() or b.is_nan() { return }
+  (slow, fast) = (min(a.abs(), b.abs()), max(a.abs(), b.abs()))
+  seconds = interval.float_seconds()
+  expect low_pass.weight(seconds, settings.cutoff_at(slow))
+    <= low_pass.weight(seconds, settings.cutoff_at(fast))
+}
+
+test "a slanted line stays straight as the pointer speeds up" {
+  var filter = Filter.new(2)
+  for step in 0..100 {
+    along = F64(step * step)
+    position = filter.update(step * 8ms, [along, 0.1 * along]).position
+    expect position[1].is_near(0.1 * position[0], 1e-9)
+  }
 }
