@@ -48,6 +48,9 @@ pub data Estimate {
   position: List<F64>,
   // In the position's units per second. It's zero at a restart.
   velocity: List<F64>,
+  // The average age of the readings that make up the position, each counted by its share. In
+  // steady movement, that's exactly how long ago the pointer was there. It's zero at a restart.
+  lag_seconds: F64,
 }
 
 pub type Filter {
@@ -101,7 +104,9 @@ pub fn Filter.update(edit self, time: Duration, reading: [F64]) -> Estimate fail
   }
 
   claim if succeeds and restarts {
-    identical(result.position[..], reading) and every v in result.velocity { v == 0.0 }
+    identical(result.position[..], reading)
+      and result.lag_seconds == 0.0
+      and every v in result.velocity { v == 0.0 }
   }
 
   claim if succeeds and before is some(last) {
@@ -133,7 +138,12 @@ pub fn Filter.reset(edit self) {
 fn Track.start(time: Duration, reading: [F64]) -> Track {
   proved require samples.is_in_range(reading)
 
-  estimate = Estimate { position: reading, velocity: List.filled(reading.size, 0.0) }
+  estimate = Estimate {
+    position: reading,
+    velocity: List.filled(reading.size, 0.0),
+    lag_seconds: 0.0,
+  }
+
   Track { time, reading, estimate }
 }
 
@@ -153,6 +163,9 @@ fn Track.follow(edit self, time: Duration, reading: [F64], settings: Settings) {
   // All the axes share one cutoff, so that a slanted line isn't bent.
   weight = low_pass.weight(seconds, settings.cutoff_at(low_pass.speed(@estimate.velocity)))
   low_pass.smooth(edit @estimate.position, reading, weight)
+
+  // The old readings have aged by the interval, and the new one has no age.
+  @estimate.lag_seconds = (1.0 - weight) * (@estimate.lag_seconds + seconds)
   @time = time
   @reading = reading
 }

@@ -157,3 +157,25 @@ test "a slanted line stays straight as the pointer speeds up" {
     expect position[1].is_near(0.1 * position[0], 1e-9)
   }
 }
+
+test "in steady movement the lag is the true delay, from the very first sample" {
+  var filter = Filter.new(1), time = 0s
+  for _ in 0..30 {
+    for interval in [3ms, 20ms, 1us, 8ms] {
+      estimate = filter.update(time, [400.0 * time.float_seconds()])
+      delay = time.float_seconds() - estimate.position[0] / 400.0
+      expect estimate.lag_seconds.is_near(delay, 1e-12)
+      time += interval
+    }
+  }
+}
+
+test "at rest the lag settles at the time constant, and a gap clears it" {
+  (time, estimate) = glide(tenth_of_a_second, [0.0], [8ms])
+  expect estimate.lag_seconds.is_near(0.1, 1e-9)
+
+  var filter = Filter.new(1)
+  _ = filter.update(0s, [0.0])
+  expect filter.update(8ms, [0.0]).lag_seconds > 0.0
+  expect filter.update(time, [0.0]).lag_seconds == 0.0
+}
