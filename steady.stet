@@ -4,6 +4,8 @@
 
 pub module
 
+part calibration
+
 must only panic explicitly
 
 import ./low_pass { is_between }
