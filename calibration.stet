@@ -1,6 +1,44 @@
-// Measures a recording of a pointer at rest.
+// Measures a recording of a pointer at rest, and suggests settings from it.
 
 part of steady
+
+// A recording says little about a filter unless it lasts for this many of its time constants.
+const time_constants_needed = 10.0
+
+// The least smoothing that's suggested has a time constant of this share of the sample interval.
+const least_time_constant = 0.01
+
+// Noise looks like slow movement. The suggested gain lets it raise the cutoff by this share.
+const cutoff_rise_at_rest = 0.25
+
+// This many halvings find the cutoff to about six digits.
+const search_steps = 24
+
+// A root mean square distance from the resting point, in the position's units.
+pub type Jitter = F64 where it >= 0.0
+
+pub data Calibration {
+  settings: Settings,
+  // The jitter to expect at rest with these settings.
+  jitter: F64,
+  // The lag to expect at rest. It falls as the speed rises.
+  rest_lag_seconds: F64,
+}
+
+pub type CalibrationError =
+  | too_few_samples
+  | interrupted        // The recording has a gap that would restart the filter.
+  | out_of_reach(F64)  // This is the least jitter that the recording can vouch for.
+
+CalibrationError is Shown {
+  fn text(self) -> Text {
+    match self {
+      :too_few_samples => "the recording needs at least two samples"
+      :interrupted => "the recording has a gap that's longer than max_gap"
+      :out_of_reach(least) => "the recording is too short or unsteady for a jitter below {least}"
+    }
+  }
+}
 
 // The samples from a pointer that's being held still. Two or three seconds are usually enough.
 pub type Recording { pub readonly dimensions: Dimensions, samples: List<Sample> }
@@ -37,6 +75,97 @@ pub fn Recording.noise(self) -> F64? {
 
   // The center was fitted to these same readings, so one of them tells us nothing about the noise.
   (squares / F64(@samples.size - 1)).sqrt()
+}
+
+// Suggests settings that keep the jitter at rest within `max_jitter`, with little lag. It chooses
+// `rest_cutoff` and `speed_gain`, and takes the others from `base`.
+pub fn Recording.calibrate(self, max_jitter: Jitter, base: Settings = Settings {}) -> Calibration
+    fails CalibrationError {
+  claim if succeeds { result.jitter <= max_jitter }
+  claim if succeeds {
+    result.settings.max_gap == base.max_gap
+      and result.settings.velocity_cutoff == base.velocity_cutoff
+  }
+
+  noise = @noise() else fail CalibrationError.too_few_samples
+  if @has_gap(base.max_gap) { fail CalibrationError.interrupted }
+
+  seconds = @duration().float_seconds()
+
+  // The velocity comes from the readings alone, so every trial has the same resting speed.
+  rest = Rest { noise, speed: @replay(base).speed, interval: seconds / F64(@samples.size - 1) }
+
+  var low = low_pass.cutoff_for(seconds / time_constants_needed)
+  var high = low_pass.cutoff_for(rest.interval * least_time_constant)
+  var best = @try_cutoff(low, rest, base)
+  if not (best.jitter <= max_jitter) { fail CalibrationError.out_of_reach(best.jitter) }
+
+  for _ in 0..search_steps {
+    middle = (low * high).sqrt()
+    trial = @try_cutoff(middle, rest, base)
+    if trial.jitter <= max_jitter {
+      best = trial
+      low = middle
+    } else {
+      high = middle
+    }
+  }
+
+  best
+}
+
+// What a recording shows: its noise, the mean speed that a filter sees in it, and the mean seconds
+// between its samples.
+type Rest { noise: F64, speed: F64, interval: F64 }
+
+fn Recording.has_gap(self, limit: Duration) -> Bool {
+  for i in 1..@samples.size {
+    if samples.is_gap(@samples[i - 1].time, @samples[i].time, limit) { return true }
+  }
+
+  false
+}
+
+// Chooses the gain that suits a cutoff, and works out how the two would do at rest.
+fn Recording.try_cutoff(self, cutoff: F64, rest: Rest, base: Settings) -> Calibration {
+  gain = if rest.speed > 0.0 { cutoff_rise_at_rest * cutoff / rest.speed } else { 0.0 }
+  settings = Settings {
+    ..base,
+    rest_cutoff: Hertz.of(cutoff) else panic("a recording's duration is positive and finite"),
+    speed_gain: Gain.of(gain) else panic("a square root is either zero or far from it"),
+  }
+
+  cutoff_at_rest = cutoff + gain * rest.speed
+  lag = low_pass.time_constant(cutoff_at_rest)
+
+  // A replay catches slow noise, such as a hand's tremor. It measures from a center that was fitted
+  // to the same readings, which hides about this share of the squared jitter.
+  hidden = 2.0 * lag / @duration().float_seconds()
+  replayed = @replay(settings).jitter / (1.0 - hidden).sqrt()
+
+  // A short replay can be steady by luck, so expect no better than on white noise of the same size.
+  weight = low_pass.weight(rest.interval, cutoff_at_rest)
+  on_white_noise = rest.noise * (weight / (2.0 - weight)).sqrt()
+  Calibration { settings, jitter: max(replayed, on_white_noise), rest_lag_seconds: lag }
+}
+
+// A filter's jitter and its mean speed over a recording.
+type Replay { jitter: F64, speed: F64 }
+
+// Runs the recording through a filter that has already settled. The center stands in for the first
+// reading, whose noise would otherwise be output unsmoothed.
+fn Recording.replay(self, settings: Settings) -> Replay {
+  center = @center()
+  var filter = Filter.new(@dimensions, settings), squares = 0.0, speeds = 0.0
+  for index, sample in @samples {
+    reading = if index == 0 { center } else { sample.reading }
+    estimate = filter.update(sample.time, reading) catch _ { panic("`add` checked every sample") }
+    squares += squared_distance(estimate.position, center)
+    speeds += low_pass.speed(estimate.velocity)
+  }
+
+  count = F64(@samples.size - 1)
+  Replay { jitter: (squares / count).sqrt(), speed: speeds / count }
 }
 
 // Returns the mean of the readings. Unlike a sum that's divided at the end, a running mean is exact

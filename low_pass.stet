@@ -6,6 +6,9 @@ import ./samples { is_in_range }
 // Returns how many seconds a filter with this cutoff trails behind steady movement.
 pub fn time_constant(cutoff: F64) -> F64 { 1.0 / (tau * cutoff) }
 
+// Returns the cutoff that has this time constant.
+pub fn cutoff_for(seconds: F64) -> F64 { 1.0 / (tau * seconds) }
+
 // Returns the share of the output that a new reading gets, `seconds` after the last one.
 //
 // With this formula, steady movement is delayed by exactly the time constant, whatever the

@@ -1,4 +1,5 @@
-import steady { Recording }
+import random
+import steady { Filter, Recording, Settings }
 
 // Records the readings 10 ms apart.
 fn record(readings: [[F64; 2]]) -> Recording {
@@ -29,4 +30,147 @@ test "a recording refuses the same samples as a filter, and is left as it was" {
   expect recording.add(2h, [9.0]) fails :wrong_dimensions
   expect recording.add(2h, [9.0, F64.nan()]) fails :bad_coordinate
   expect recording.noise() == before.noise() and recording.duration() == 10ms
+}
+
+// Returns readings whose noise is 1, around (500, -200). Each keeps the share `memory` of the last
+// one's error, so 0 gives white noise, and a share near 1 gives a slow tremor.
+fn resting(seed: Int, count: Size, memory: F64 = 0.0) -> List<[F64; 2]> {
+  var rng = random.new(seed), x = 0.0, y = 0.0, readings = List<[F64; 2]>()
+  fresh = ((1.0 - memory * memory) / 2.0).sqrt()
+  for _ in 0..count {
+    x = memory * x + fresh * rng.normal()
+    y = memory * y + fresh * rng.normal()
+    readings.push([500.0 + x, -200.0 + y])
+  }
+
+  readings
+}
+
+// Returns the jitter over 100 s of new readings, once the filter has had 5 s to settle.
+fn jitter_in_use(settings: Settings, seed: Int, memory: F64) -> F64 {
+  var filter = Filter.new(2, settings), squares = 0.0
+  for index, reading in resting(seed, 10_500, memory) {
+    position = filter.update(index * 10ms, reading).position
+    if index >= 500 {
+      squares += (position[0] - 500.0).powi(2) + (position[1] + 200.0).powi(2)
+    }
+  }
+
+  (squares / 10_000.0).sqrt()
+}
+
+test "the suggested settings give about the desired jitter on new readings" {
+  (seed, target) = (each(0..10), each(0.25, 0.5))
+  calibration = record(resting(seed, 300)).calibrate(target)
+  expect 0.999 * target <= calibration.jitter <= target
+  expect jitter_in_use(calibration.settings, seed + 100, 0.0).is_near(target, 0.15 * target)
+}
+
+test "a slow tremor gets more smoothing than white noise of the same size" {
+  seed = each(0..10)
+  tremor = record(resting(seed, 600, 0.8)).calibrate(0.5)
+  expect tremor.rest_lag_seconds > 3.0 * record(resting(seed, 600)).calibrate(0.5).rest_lag_seconds
+  expect jitter_in_use(tremor.settings, seed + 100, 0.8).is_near(0.5, 0.125)
+}
+
+test "the suggested settings have the promised lag at rest, and far less in fast movement" {
+  readings = resting(1, 300)
+  calibration = record(readings).calibrate(0.25)
+  var filter = Filter.new(2, calibration.settings), lag = 0.0
+  for index, reading in readings { lag = filter.update(index * 10ms, reading).lag_seconds }
+  expect lag.is_near(calibration.rest_lag_seconds, 0.1 * lag)
+
+  for step in 0..50 {
+    lag = filter.update(3s + step * 10ms, [500.0 + 10.0 * F64(step), -200.0]).lag_seconds
+  }
+
+  expect lag < calibration.rest_lag_seconds / 10.0
+}
+
+test "the suggestion doesn't depend on the units" {
+  readings = resting(2, 300)
+  pixels = record(readings).calibrate(0.25).settings
+  meters =
+    record(readings.map(p => [p[0] / 4096.0, p[1] / 4096.0])).calibrate(0.25 / 4096.0).settings
+  expect meters == Settings { ..pixels, speed_gain: pixels.speed_gain * 4096.0 }
+}
+
+test "a pointer that's already steady enough gets next to no smoothing" {
+  expect record([[0.1, 7.0]; 50]).calibrate(0.0).rest_lag_seconds < 0.00011
+  expect record(resting(3, 300)).calibrate(each(2.0, F64.infinity())).rest_lag_seconds < 0.00011
+}
+
+test "a jitter that's out of reach is refused, with one that can be had" {
+  recording = record(resting(4, 100))
+  var least = 0.0
+  _ = recording.calibrate(0.01) catch :out_of_reach(jitter) { least = jitter }
+  expect recording.calibrate(least).jitter <= least
+  expect recording.calibrate(0.99 * least) fails :out_of_reach(_)
+  expect record(resting(4, 1000)).calibrate(0.5 * least).jitter <= 0.5 * least
+}
+
+test "a pointer that moved while it was recorded isn't called steady" {
+  recording = record(List.filled_by(300, i => [F64(i) / 10.0, 0.0]))
+  expect recording.calibrate(1.0) fails :out_of_reach(_)
+}
+
+test "calibration needs two samples and no gap" {
+  expect record([]).calibrate(1.0) fails :too_few_samples
+  expect record([[0.0, 0.0]]).calibrate(1.0) fails :too_few_samples
+
+  var recording = record(resting(5, 300))
+  recording.add(1h + 3990ms, [500.0, -200.0])
+  expect recording.calibrate(0.5) fails :interrupted
+
+  base = Settings { max_gap: 1s, velocity_cutoff: 7.0 }
+  settings = recording.calibrate(0.5, base).settings
+  expect settings.max_gap == 1s and settings.velocity_cutoff == 7.0
+}
+
+type Exponent = Int where -140 <= it <= 37
+type Steps = List<(u16, i8)> where 2 <= it.size <= 40
+
+test "suggested settings keep any recording within the desired jitter" (
+  steps: Steps,
+  exponent: Exponent,
+  tenths: u8,
+) {
+  unit = F64(10).powi(exponent)
+  var recording = Recording.new(1), times = List<Duration>(), time = 0s
+  for (micros, x) in steps {
+    time += (Int(micros) + 1) * 1us
+    times.push(time)
+    recording.add(time, [F64(x) * unit])
+  }
+
+  target = F64(tenths) / 10.0 * F64(steps.map(step => Int(step.1).abs()).max() else 0) / 10.0
+  calibration = recording.calibrate(target * unit) catch :out_of_reach(least) {
+    expect least > target * unit
+    return
+  }
+
+  // A filter that has settled on the mean then takes the readings.
+  mean = F64(steps.sum(step => Int(step.1))) / F64(steps.size)
+  var filter = Filter.new(1, calibration.settings), squares = 0.0
+  _ = filter.update(times[0], [mean * unit])
+  for i in 1..steps.size {
+    position = filter.update(times[i], [F64(steps[i].1) * unit]).position
+    squares += (position[0] / unit - mean).powi(2)
+  }
+
+  expect (squares / F64(steps.size - 1)).sqrt() <= target + 1e-9
+}
+
+test "no recording or settings make calibration panic" (
+  samples: List<(Duration, F64)>,
+  target: steady.Jitter,
+  base: Settings,
+) {
+  var recording = Recording.new(1)
+  for (time, x) in samples {
+    recording.add(time, [x]) catch _ {}
+  }
+
+  calibration = recording.calibrate(target, base) catch _ { return }
+  expect calibration.jitter.is_finite() and calibration.rest_lag_seconds.is_finite()
 }
