@@ -85,6 +85,7 @@ pub fn Filter.update(edit self, time: Duration, reading: [F64]) -> Estimate fail
     or time.micros() > last.time.micros() + (old @settings).max_gap.micros()
   spec is_usable = reading.size == old @dimensions and samples.is_in_range(reading)
 
+  claim never panics
   claim succeeds == (advances and is_usable)
   claim if not advances { fails :time_did_not_advance }
   claim if fails { identical(self, old self) }

@@ -179,3 +179,10 @@ test "at rest the lag settles at the time constant, and a gap clears it" {
   expect filter.update(8ms, [0.0]).lag_seconds > 0.0
   expect filter.update(time, [0.0]).lag_seconds == 0.0
 }
+
+test "new settings apply from the next sample, without a restart" {
+  var filter = Filter.new(1)
+  _ = filter.update(0s, [0.0])
+  filter.settings = tenth_of_a_second
+  expect filter.update(100ms, [10.0]).position[0].is_near(5.0, 1e-12)
+}
