@@ -13,3 +13,11 @@
 5. Moving faster never gets more smoothing, and the delay doesn't depend on the device's sample rate.
 6. The velocity and the lag are honest: in steady movement they're the true velocity and the true delay.
 7. Calibration never suggests settings that miss the desired steadiness on the recording. If it can't find any, it says so.
+
+## Other rules
+- A sample that's wrong in several ways is refused for its time first, then its size, then its coordinates.
+- All axes share one cutoff, which comes from the length of the velocity.
+- Calibration never suggests a time constant longer than a tenth of the recording.
+- The suggested gain lets resting noise raise the cutoff by a quarter. It's 0 if the recording shows no movement at all.
+- A pointer that's already steady enough gets next to no smoothing: a lag of at most about a hundredth of its sample interval.
+- Distances and speeds are squared, so those below about 1e-150 may count as zero.

@@ -1,2 +1,79 @@
 # steady
-Smooths the positions from a stylus, a touch screen or a hand controller, in any number of dimensions.
+Smooths the positions from a stylus, a touch screen or a hand controller, in any number of dimensions. It smooths heavily at rest, to remove jitter, and less as the speed rises, to keep up. It uses the real interval between samples, and can suggest its own settings from a short recording at rest.
+
+Add it with `stet add PATH_TO_THIS_FOLDER input/steady`. demo/main.stet is a whole program that calibrates and smooths a simulated stylus.
+
+## Smoothing
+```stet
+import input/steady { Filter }
+
+fn main() {
+  var filter = Filter.new(2)
+  for (time, reading) in [(0ms, [10.0, 5.0]), (8ms, [10.6, 4.7]), (8ms, [10.6, 4.7]), (17ms, [30.0, 5.2])] {
+    // Devices repeat a timestamp now and then. The filter refuses that sample, so skip it.
+    estimate = filter.update(time, reading) catch :time_did_not_advance { continue }
+    Console.print("at {estimate.position}, moving {estimate.velocity}, {estimate.lag_seconds} s behind")
+  }
+}
+```
+A time is a Duration from any fixed moment, and so counts whole microseconds. Use the device's timestamp if it has one. Positions can be in any unit, as long as all the axes share it.
+
+| Call | What it does |
+|-|-|
+| `Filter.new(dimensions, settings)` | Makes a filter. The settings are optional, and you can assign to `filter.settings` later. |
+| `update(time, reading)` | Returns the smoothed `position`, the `velocity` in units per second, and `lag_seconds`, which is the average age of the readings in that position. |
+| `estimate()` | Returns the latest of those again, or none if there isn't one. |
+| `reset()` | Forgets every sample. Call it for a new stroke, or if the device's clock was set back. |
+
+`update` fails with `:time_did_not_advance`, `:wrong_dimensions` or `:bad_coordinate`. The last means a NaN, or a number beyond ±1e40, which is above every finite F32.
+
+| Setting | Default | What it does |
+|-|-|-|
+| `rest_cutoff` | 1 Hz | The cutoff at rest. Lower it to remove more jitter. |
+| `speed_gain` | 0.02 | The hertz that are added for each unit per second of speed. Raise it to lag less in fast movement. The default suits pixels, so calibrate or scale it for other units. |
+| `velocity_cutoff` | 3 Hz | Smooths the velocity. Raise it to notice starts and stops sooner. |
+| `max_gap` | `250ms` | After a longer gap, the output restarts at the new reading. |
+
+Cutoffs and the gap must be positive, the gain can't be negative, and all must be finite. Breaking that panics, so pass a number from outside through `Hertz.of`, `Gain.of` or `Gap.of`, which return none instead.
+
+The method is that of the 1€ filter (Casiez, Roussel and Vogel, 2012), except that the velocity is measured between readings, so that it's the true one. A `beta` that was tuned for that filter will usually need raising.
+
+## Calibrating
+Record two or three seconds while the pointer is held still, and say how much jitter you'll accept. Jitter is the root mean square distance from the resting point.
+```stet
+import input/steady { Filter, Recording }
+import random
+
+fn main() {
+  var recording = Recording.new(2), rng = random.new(1)
+  for step in 0..300 {
+    // These stand in for your device's samples.
+    recording.add(step * 8ms, [rng.normal(), rng.normal()]) catch :time_did_not_advance { continue }
+  }
+
+  calibration = recording.calibrate(0.4) catch e {
+    Log.line("couldn't calibrate: {e}")
+    return
+  }
+
+  Console.print("jitter {calibration.jitter}, lag at rest {calibration.rest_lag_seconds} s")
+  var filter = Filter.new(2, calibration.settings)
+  Console.print("{filter.update(0ms, [1.0, 2.0]).position}")
+}
+```
+`calibrate` chooses `rest_cutoff` and `speed_gain`. To choose the other settings, pass yours as a second argument. `recording.noise()` is the jitter before smoothing, and `recording.duration()` is how long you've recorded.
+
+It fails with `:too_few_samples`, with `:interrupted` if the recording has a gap longer than `max_gap`, or with `:out_of_reach(least)` if the recording is too short or unsteady to support that jitter. Then record for longer, or ask for `least`.
+
+The result is an estimate. On simulated white noise, two seconds at 120 Hz gave no more than about 15% over the desired jitter in 19 runs of 20. A slow tremor needs a longer recording, and a short one that only just passes can be 50% over or more. It hasn't been tried on real devices.
+
+## What's proved
+These hold for any number of dimensions and any settings, with floating-point rounding taken into account.
+- Each smoothed coordinate lies between its previous output and the new reading.
+- A sample is refused exactly when its time doesn't advance, it has the wrong number of coordinates, or one of them is a NaN or out of range. A refused sample changes nothing. The same goes for a recording.
+- At the first sample, after a reset, and after a gap longer than `max_gap`, the position is exactly the reading, and the velocity and the lag are zero.
+- The position and the velocity are always finite, and `update` never panics.
+
+**Checked on every call:** `calibrate` only returns settings whose estimated jitter is within what you asked for.
+
+**Only tested:** how much is smoothed, that it's less at higher speeds and the same at any sample rate, that shorter gaps don't restart, and the values of the velocity and the lag. The tests compare those with exact answers for steady movement, and with a separate model. Calibration's measurements and estimates are tested on simulated noise.
