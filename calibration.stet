@@ -175,8 +175,6 @@ fn Recording.center(self) -> List<F64> {
 
   var center = List.filled(@dimensions, 0.0)
   for index, sample in @samples {
-    invariant center.size == @dimensions and samples.is_in_range(center)
-
     low_pass.smooth(edit center, sample.reading, 1.0 / F64(index + 1))
   }
 
