@@ -53,8 +53,13 @@ pub fn Recording.new(dimensions: Dimensions) -> Recording { Recording { dimensio
 // Adds a sample. It refuses the same ones as `Filter.update`, and then nothing changes.
 pub fn Recording.add(edit self, time: Duration, reading: [F64]) fails Refusal {
   spec advances = (old @samples).last() is not some(last) or time > last.time
+  spec fits = reading.size == old @dimensions
+  spec is_usable = fits and samples.is_in_range(reading)
 
-  claim succeeds == (advances and reading.size == @dimensions and samples.is_in_range(reading))
+  claim succeeds == (advances and is_usable)
+  claim if not advances { fails :time_did_not_advance }
+  claim if advances and not fits { fails :wrong_dimensions }
+  claim if advances and fits and not is_usable { fails :bad_coordinate }
   claim if fails { identical(self, old self) }
 
   samples.check(time, reading, @samples.last()?.time, @dimensions)

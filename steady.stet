@@ -83,11 +83,14 @@ pub fn Filter.update(edit self, time: Duration, reading: [F64]) -> Estimate fail
   spec advances = before is not some(last) or time > last.time
   spec restarts = before is not some(last)
     or time.micros() > last.time.micros() + (old @settings).max_gap.micros()
-  spec is_usable = reading.size == old @dimensions and samples.is_in_range(reading)
+  spec fits = reading.size == old @dimensions
+  spec is_usable = fits and samples.is_in_range(reading)
 
   claim never panics
   claim succeeds == (advances and is_usable)
   claim if not advances { fails :time_did_not_advance }
+  claim if advances and not fits { fails :wrong_dimensions }
+  claim if advances and fits and not is_usable { fails :bad_coordinate }
   claim if fails { identical(self, old self) }
   claim @dimensions == old @dimensions and identical(@settings, old @settings)
   claim if succeeds {

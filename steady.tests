@@ -3,6 +3,18 @@ import math { tau }
 // With this cutoff, the time constant is 100 ms.
 const tenth_of_a_second = Settings { rest_cutoff: 10.0 / tau, speed_gain: 0.0 }
 
+test "the default settings are those in the README" {
+  expect Filter.new(2).settings
+    == Settings { rest_cutoff: 1.0, speed_gain: 0.02, velocity_cutoff: 3.0, max_gap: 250ms }
+}
+
+test "a setting has to be finite and positive, though the gain may be zero" {
+  bad = each(-1e-300, F64.infinity(), F64.nan())
+  expect Hertz.of(bad) is none and Gain.of(bad) is none
+  expect Hertz.of(0.0) is none and Gap.of(0s) is none and Gap.of(-1us) is none
+  expect Hertz.of(5e-324) is not none and Gain.of(0.0) is not none and Gap.of(1us) is not none
+}
+
 test "the first output is the first reading" {
   var filter = Filter.new(3)
   expect filter.estimate() is none
@@ -41,6 +53,24 @@ test "a reading that can't be used is refused and changes nothing" {
   expect filter.update(1ms, [1.0, 2.0, 3.0]) fails :wrong_dimensions
   expect filter.update(1ms, [5.0, each(F64.nan(), F64.infinity(), -1.1e40)]) fails :bad_coordinate
   expect filter == before
+}
+
+test "a sample is refused for its time first, then its size, then its coordinates" {
+  var filter = Filter.new(2)
+  _ = filter.update(0s, [1.0, 2.0])
+  expect filter.update(0s, [F64.nan()]) fails :time_did_not_advance
+  expect filter.update(0s, [F64.nan(), 2.0]) fails :time_did_not_advance
+  expect filter.update(1ms, [F64.nan()]) fails :wrong_dimensions
+}
+
+test "a coordinate may be as far out as 1e40 and no further, on any axis" {
+  (axis, limit) = (each(0..4), each(-1e40, 1e40))
+  var filter = Filter.new(4), reading = List.filled(4, 0.0)
+  reading[axis] = F64.from_bits(limit.bits() + 1)
+  expect filter.update(0s, reading) fails :bad_coordinate
+  reading[axis] = limit
+  expect filter.update(0s, reading).position == reading
+  expect max_coordinate == 1e40
 }
 
 test "an estimate that's kept isn't changed by later samples" {

@@ -29,6 +29,8 @@ test "a recording refuses the same samples as a filter, and is left as it was" {
   expect recording.add(1h + 10ms, [9.0, 9.0]) fails :time_did_not_advance
   expect recording.add(2h, [9.0]) fails :wrong_dimensions
   expect recording.add(2h, [9.0, F64.nan()]) fails :bad_coordinate
+  expect recording.add(1h, [F64.nan()]) fails :time_did_not_advance
+  expect recording.add(2h, [F64.nan()]) fails :wrong_dimensions
   expect recording.noise() == before.noise() and recording.duration() == 10ms
 }
 
