@@ -160,6 +160,17 @@ test "the delay follows from the speed, whatever the direction and the sample ra
   expect true_delay(settings, [x, y], intervals).is_near(1.0 / (tau * 10.0), 1e-9)
 }
 
+test "movement along any one axis is followed just as it is in one dimension" {
+  dimensions = each(2, 3, 6, 17)
+  moving = each(0..dimensions)
+  velocity = List.filled_by(dimensions, axis => if axis == moving { 500.0 } else { 0.0 })
+  (_, estimate) = glide(Settings {}, velocity, [8ms])
+  (_, alone) = glide(Settings {}, [500.0], [8ms])
+  expect estimate.position[moving] == alone.position[0]
+  expect estimate.velocity[moving] == alone.velocity[0]
+  expect estimate.lag_seconds == alone.lag_seconds
+}
+
 test "faster movement is delayed less" {
   delays = [1.0, 10.0, 100.0, 1000.0, 10_000.0].map(v => true_delay(Settings {}, [v], [8ms]))
   for i in 1..delays.size { expect delays[i] < delays[i - 1] }

@@ -3,7 +3,7 @@
 import math { tau }
 import steady { Estimate, Filter, Settings }
 
-data Sample { ms: Int, position: [F64; 2] }
+data Sample { ms: Int, position: List<F64> }
 
 // Returns each sample's share of a low-pass filter's last output, given the cutoff at each sample.
 fn shares(stroke: [Sample], cutoffs: [F64]) -> List<F64> {
@@ -21,9 +21,11 @@ fn average(shares: [F64], value: fn(Int) -> F64) -> F64 {
   List.filled_by(shares.size, i => shares[i] * value(i)).sum()
 }
 
+fn axes(stroke: [Sample]) -> List<Int> { List.filled_by(stroke[0].position.size, axis => axis) }
+
 fn model_velocity(stroke: [Sample], settings: Settings) -> List<F64> {
   weights = shares(stroke, stroke.map(_ => settings.velocity_cutoff))
-  [0, 1].map(axis => average(weights, i => {
+  axes(stroke).map(axis => average(weights, i => {
     if i == 0 { return 0.0 }
     distance = stroke[i].position[axis] - stroke[i - 1].position[axis]
     distance * 1000.0 / F64(stroke[i].ms - stroke[i - 1].ms)
@@ -33,23 +35,31 @@ fn model_velocity(stroke: [Sample], settings: Settings) -> List<F64> {
 // Keeps no state, and works everything out as averages over the samples since the last restart.
 fn model(stroke: [Sample], settings: Settings) -> Estimate {
   cutoffs = List.filled_by(stroke.size, i => {
-    velocity = model_velocity(stroke[..i + 1], settings)
-    settings.rest_cutoff + settings.speed_gain * velocity[0].hypot(velocity[1])
+    var speed = 0.0
+    for v in model_velocity(stroke[..i + 1], settings) { speed = speed.hypot(v) }
+    settings.rest_cutoff + settings.speed_gain * speed
   })
 
   weights = shares(stroke, cutoffs)
   now = stroke[stroke.size - 1].ms
   Estimate {
-    position: [0, 1].map(axis => average(weights, i => stroke[i].position[axis])),
+    position: axes(stroke).map(axis => average(weights, i => stroke[i].position[axis])),
     velocity: model_velocity(stroke, settings),
     lag_seconds: average(weights, i => F64(now - stroke[i].ms) / 1000.0),
   }
 }
 
-type Step = sample(i8, i16, i16) | reset
+type Dimensions = Int where 1 <= it <= 7
+type Step = sample(i8, [i16; 7]) | reset
 type Steps = List<Step> where it.size <= 30
 
-test "the filter agrees with averages over the whole stroke" (steps: Steps, a: u8, b: u8, c: u8) {
+test "the filter agrees with averages over the whole stroke" (
+  dimensions: Dimensions,
+  steps: Steps,
+  a: u8,
+  b: u8,
+  c: u8,
+) {
   settings = Settings {
     rest_cutoff: F64(a) / 16.0 + 0.01,
     speed_gain: F64(b) / 4096.0,
@@ -57,15 +67,16 @@ test "the filter agrees with averages over the whole stroke" (steps: Steps, a: u
     max_gap: 100ms,
   }
 
-  var filter = Filter.new(2, settings), stroke = List<Sample>()
+  var filter = Filter.new(dimensions, settings), stroke = List<Sample>()
   for step in steps {
-    :sample(interval, x, y) = step else {
+    :sample(interval, coordinates) = step else {
       filter.reset()
       stroke.clear()
       continue
     }
 
-    sample = Sample { ms: (stroke.last()?.ms else 0) + interval, position: [F64(x), F64(y)] }
+    position = coordinates[..dimensions].map(x => F64(x))
+    sample = Sample { ms: (stroke.last()?.ms else 0) + interval, position }
     if interval <= 0 and not stroke.is_empty() {
       expect filter.update(sample.ms * 1ms, sample.position) fails :time_did_not_advance
       continue
@@ -76,7 +87,7 @@ test "the filter agrees with averages over the whole stroke" (steps: Steps, a: u
     actual = filter.update(sample.ms * 1ms, sample.position)
     expected = model(stroke, settings)
     expect actual.lag_seconds.is_near(expected.lag_seconds, 1e-9)
-    for axis in 0..2 {
+    for axis in 0..dimensions {
       expect actual.position[axis].is_near(expected.position[axis], 1e-6)
       expect actual.velocity[axis].is_near(expected.velocity[axis], 1e-5)
     }
