@@ -1,3 +1,4 @@
+import math { tau }
 import random
 import steady { Filter, Recording, Settings }
 
@@ -127,6 +128,29 @@ test "calibration needs two samples and no gap" {
   base = Settings { max_gap: 1s, velocity_cutoff: 7.0 }
   settings = recording.calibrate(0.5, base).settings
   expect settings.max_gap == 1s and settings.velocity_cutoff == 7.0
+}
+
+test "a gap interrupts a recording wherever it is, unless it only equals the limit" {
+  (after, extra) = (each(0..4), each(0us, 1us))
+  var recording = Recording.new(1), time = 0s
+  for index in 0..5 {
+    recording.add(time, [0.0])
+    time += if index == after { 40ms + extra } else { 10ms }
+  }
+
+  base = Settings { max_gap: 40ms }
+  if extra == 0us {
+    expect recording.calibrate(1.0, base) succeeds
+  } else {
+    expect recording.calibrate(1.0, base) fails :interrupted
+  }
+}
+
+test "the steadiest suggestion has a time constant of a tenth of the recording" {
+  recording = record(resting(4, 301))
+  var least = 0.0
+  _ = recording.calibrate(0.0) catch :out_of_reach(jitter) { least = jitter }
+  expect (1.0 / (tau * recording.calibrate(least).settings.rest_cutoff)).is_near(0.3, 1e-6)
 }
 
 type Exponent = Int where -140 <= it <= 37

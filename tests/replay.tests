@@ -1,0 +1,103 @@
+// Checks calibration on generated recordings, against measurements that are made here with a
+// Filter.
+
+import math { tau }
+import steady { Filter, Recording, Settings }
+
+type Dimensions = Int where 1 <= it <= 5
+type Steps = List<(u16, [i8; 5])> where 2 <= it.size <= 40
+type Exponent = Int where -140 <= it <= 37
+
+// A recording's samples. Its readings are small whole numbers, which are recorded times `unit`.
+data Trace { times: List<Duration>, readings: List<List<F64>>, unit: F64 }
+
+fn Trace.new(dimensions: Dimensions, steps: Steps, exponent: Exponent) -> Trace {
+  var times = List<Duration>()
+  for (micros, _) in steps { times.push((times.last() else 0s) + (Int(micros) + 1) * 1us) }
+  readings = steps.map(step => step.1[..dimensions].map(x => F64(x)))
+  Trace { times, readings, unit: F64(10).powi(exponent) }
+}
+
+fn Trace.recording(self) -> Recording {
+  var recording = Recording.new(@readings[0].size)
+  for i, reading in @readings { recording.add(@times[i], reading.map(x => x * @unit)) }
+  recording
+}
+
+fn Trace.seconds(self) -> F64 { (@times[@times.size - 1] - @times[0]).float_seconds() }
+
+fn Trace.mean(self) -> List<F64> {
+  List.filled_by(@readings[0].size, axis => {
+    @readings.sum(reading => reading[axis]) / F64(@readings.size)
+  })
+}
+
+// Returns the root mean square distance of the points from the mean, over one fewer than the
+// samples.
+fn Trace.spread(self, points: [List<F64>]) -> F64 {
+  var squares = 0.0
+  for axis, middle in @mean() {
+    squares += points.sum(point => (point[axis] - middle).powi(2))
+  }
+
+  (squares / F64(@readings.size - 1)).sqrt()
+}
+
+// A filter that has settled on the mean takes the readings. Returns its jitter and its mean speed.
+fn Trace.replay(self, settings: Settings) -> (F64, F64) {
+  var filter = Filter.new(@readings[0].size, settings), positions = List<List<F64>>(), speeds = 0.0
+  _ = filter.update(@times[0], @mean().map(x => x * @unit))
+  for i in 1..@times.size {
+    estimate = filter.update(@times[i], @readings[i].map(x => x * @unit))
+    positions.push(estimate.position.map(x => x / @unit))
+    speeds += estimate.velocity.sum(v => (v / @unit).powi(2)).sqrt()
+  }
+
+  (@spread(positions), speeds / F64(positions.size))
+}
+
+test "the noise counts every axis" (dimensions: Dimensions, steps: Steps, exponent: Exponent) {
+  rest = Trace.new(dimensions, steps, exponent)
+  expect rest.recording().noise() is some(noise)
+    and (noise / rest.unit).is_near(rest.spread(rest.readings), 1e-9)
+}
+
+test "suggested settings suit the recording, in any dimension and from any base" (
+  dimensions: Dimensions,
+  steps: Steps,
+  exponent: Exponent,
+  share: u8,
+  hertz: u8,
+  slack: u16,
+) {
+  rest = Trace.new(dimensions, steps, exponent)
+  base = Settings {
+    rest_cutoff: 77.0,
+    speed_gain: 5.0,
+    velocity_cutoff: F64(2).pow(F64(hertz) / 16.0 - 6.0),
+    max_gap: ((steps.map(step => Int(step.0)).max() else 0) + 1 + slack) * 1us,
+  }
+
+  // The targets go from about the noise down to a third of it.
+  var target = rest.spread(rest.readings) * (1.05 - F64(share) / 350.0) * rest.unit
+  recording = rest.recording()
+  calibration = recording.calibrate(target, base) catch :out_of_reach(least) {
+    expect least > target
+    target = least
+    recording.calibrate(least, base)
+  }
+
+  settings = calibration.settings
+  (jitter, speed) = rest.replay(settings)
+  expect jitter <= target / rest.unit + 1e-9
+  expect 1.0 / (tau * settings.rest_cutoff) <= rest.seconds() / 10.0 * (1.0 + 1e-12)
+
+  // Resting noise raises the cutoff by a quarter, and the lag is that of the raised cutoff.
+  rise = settings.speed_gain * speed * rest.unit / settings.rest_cutoff
+  is_still = rest.readings.all(reading => reading == rest.readings[0])
+  expect if is_still { settings.speed_gain == 0.0 } else { rise.is_near(0.25, 1e-6) }
+  expect (calibration.rest_lag_seconds * tau * settings.rest_cutoff * (1.0 + rise)).is_near(
+    1.0,
+    1e-6,
+  )
+}
