@@ -5,7 +5,8 @@ part of steady
 // A recording says little about a filter unless it lasts for this many of its time constants.
 const time_constants_needed = 10.0
 
-// The least smoothing that's suggested has a time constant of this share of the sample interval.
+// The least smoothing that's suggested has a time constant of this share of the shortest
+// interval between samples.
 const least_time_constant = 0.01
 
 // Noise looks like slow movement. The suggested gain lets it raise the cutoff by this share.
@@ -28,7 +29,7 @@ pub data Calibration {
 pub type CalibrationError =
   | too_few_samples
   | interrupted        // The recording has a gap that would restart the filter.
-  | out_of_reach(F64)  // This is the least jitter that the recording can vouch for.
+  | out_of_reach(F64)  // Holds the least jitter that `calibrate` accepts for this recording.
 
 CalibrationError is Shown {
   fn text(self) -> Text {
@@ -100,10 +101,17 @@ pub fn Recording.calibrate(self, max_jitter: Jitter, base: Settings = Settings {
   // The velocity comes from the readings alone, so every trial has the same resting speed.
   rest = Rest { noise, speed: @replay(base).speed, interval: seconds / F64(@samples.size - 1) }
 
+  // More smoothing isn't always steadier. It follows a lone flicker out, since that's fast, and is
+  // then slow to come back. So the least smoothing gets a trial of its own.
+  var high = low_pass.cutoff_for(@shortest_interval().float_seconds() * least_time_constant)
+  lightest = @try_cutoff(high, rest, base)
+  if lightest.jitter <= max_jitter { return lightest }
+
   var low = low_pass.cutoff_for(seconds / time_constants_needed)
-  var high = low_pass.cutoff_for(rest.interval * least_time_constant)
   var best = @try_cutoff(low, rest, base)
-  if not (best.jitter <= max_jitter) { fail CalibrationError.out_of_reach(best.jitter) }
+  if not (best.jitter <= max_jitter) {
+    fail CalibrationError.out_of_reach(min(best.jitter, lightest.jitter))
+  }
 
   for _ in 0..search_steps {
     middle = (low * high).sqrt()
@@ -129,6 +137,15 @@ fn Recording.has_gap(self, limit: Duration) -> Bool {
   }
 
   false
+}
+
+fn Recording.shortest_interval(self) -> Duration {
+  var shortest = @duration()
+  for i in 1..@samples.size {
+    shortest = min(shortest, @samples[i].time - @samples[i - 1].time)
+  }
+
+  shortest
 }
 
 // Chooses the gain that suits a cutoff, and works out how the two would do at rest.

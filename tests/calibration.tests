@@ -103,6 +103,28 @@ test "a pointer that's already steady enough gets next to no smoothing" {
   expect record(resting(3, 300)).calibrate(each(2.0, F64.infinity())).rest_lag_seconds < 0.00011
 }
 
+// Heavy smoothing follows a flicker out, because it's fast, and is then slow to come back.
+test "a still pointer that flickered once is steady enough, though smoothing would shake it" {
+  recording = record(List.filled_by(1000, i => [if i == 300 { 101.0 } else { 100.0 }, 50.0]))
+  noise = recording.noise() else panic("it has samples")
+  expect recording.calibrate(noise * each(1.0, 1.5, 2.0)).rest_lag_seconds < 0.00011
+
+  var least = 0.0
+  _ = recording.calibrate(0.5 * noise) catch :out_of_reach(jitter) { least = jitter }
+  expect 0.5 * noise < least <= noise
+  expect recording.calibrate(least).jitter <= least
+}
+
+test "a pointer whose samples come in batches can be steady enough too" {
+  var recording = Recording.new(1)
+  for i in 0..320 {
+    recording.add((i / 8) * 32ms + (i % 8) * 1us, [if i == 80 { 101.0 } else { 100.0 }])
+  }
+
+  noise = recording.noise() else panic("it has samples")
+  expect recording.calibrate(1.02 * noise).rest_lag_seconds < 0.00004
+}
+
 test "a jitter that's out of reach is refused, with one that can be had" {
   recording = record(resting(4, 100))
   var least = 0.0

@@ -101,3 +101,14 @@ test "suggested settings suit the recording, in any dimension and from any base"
     1e-6,
   )
 }
+
+test "any recording that's already steady enough gets next to no smoothing" (
+  dimensions: Dimensions,
+  steps: Steps,
+  extra: u8,
+) {
+  rest = Trace.new(dimensions, steps, 0)
+  target = rest.spread(rest.readings) * (1.02 + F64(extra) / 64.0)
+  shortest = F64((steps[1..].map(step => Int(step.0)).min() else 0) + 1) / 1e6
+  expect rest.recording().calibrate(target).rest_lag_seconds <= 0.0101 * shortest
+}
