@@ -68,10 +68,12 @@ type Track { time: Duration, reading: List<F64>, estimate: Estimate }
   claim @estimate.position.size == @reading.size and @estimate.velocity.size == @reading.size
   claim samples.is_in_range(@reading) and samples.is_in_range(@estimate.position)
   claim low_pass.is_bounded(@estimate.velocity)
+  // No interval is long enough to change a number this large, so the lag can't grow past it.
+  claim 0.0 <= @estimate.lag_seconds <= 1e30
 
 pub fn Filter.new(dimensions: Dimensions, settings: Settings = Settings {}) -> Filter {
   claim result.dimensions == dimensions and identical(result.settings, settings)
-  claim result.track is none
+  claim result.track is none and result.estimate() is none
 
   Filter { settings, dimensions, track: none }
 }
@@ -109,6 +111,9 @@ pub fn Filter.update(edit self, time: Duration, reading: [F64]) -> Estimate fail
     every v in result.velocity { v.is_finite() }
   }
 
+  claim if succeeds { result.lag_seconds.is_finite() and result.lag_seconds >= 0.0 }
+  claim if succeeds { @estimate() is some(latest) and identical(latest, result) }
+
   claim if succeeds and restarts {
     identical(result.position[..], reading)
       and result.lag_seconds == 0.0
@@ -137,6 +142,7 @@ pub fn Filter.estimate(self) -> Estimate? { @track?.estimate }
 // a new stroke begins, or when the device's clock has been set back.
 pub fn Filter.reset(edit self) {
   claim identical(self, Filter.new(old @dimensions, old @settings))
+  claim @estimate() is none
 
   @track = none
 }

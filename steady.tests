@@ -73,6 +73,14 @@ test "a coordinate may be as far out as 1e40 and no further, on any axis" {
   expect max_coordinate == 1e40
 }
 
+test "the estimate is the result of the last sample that was accepted" {
+  var filter = Filter.new(2)
+  _ = filter.update(0s, [1.0, 2.0])
+  latest = filter.update(8ms, [30.0, -4.0])
+  expect filter.update(9ms, [1.0]) fails :wrong_dimensions
+  expect filter.estimate() == latest
+}
+
 test "an estimate that's kept isn't changed by later samples" {
   var filter = Filter.new(1)
   first = filter.update(0s, [1.0])
