@@ -1,6 +1,7 @@
 // The arithmetic of a first-order low-pass filter whose samples come at uneven intervals.
 
 import math { tau }
+import ./method
 import ./samples { is_in_range }
 
 // Returns how many seconds a filter with this cutoff trails behind steady movement.
@@ -22,6 +23,9 @@ pub fn smooth(edit position: [F64], reading: [F64], weight: F64) {
 
   claim every axis, x in position { is_between(x, (old position)[axis], reading[axis]) }
   claim is_in_range(position)
+  claim every axis, x in position {
+    identical(x, method.toward((old position)[axis], reading[axis], weight))
+  }
 
   for axis, x in reading { position[axis] = blend(position[axis], x, weight) }
 }
@@ -36,6 +40,16 @@ pub fn smooth_velocity(edit velocity: [F64], from: [F64], to: [F64], seconds: F6
   proved require 1e-6 <= seconds <= 1e13 and cutoff > 0.0
 
   claim is_bounded(velocity)
+  claim every axis, v in velocity {
+    identical(
+      v,
+      method.toward(
+        (old velocity)[axis],
+        (to[axis] - from[axis]) / seconds,
+        method.share(seconds, cutoff),
+      ),
+    )
+  }
 
   share = weight(seconds, cutoff)
   for axis, x in to {
@@ -47,10 +61,12 @@ pub fn speed(velocity: [F64]) -> F64 {
   proved require is_bounded(velocity)
 
   claim result >= 0.0
+  claim identical(result, method.sum_of_squares(velocity).sqrt())
 
   var squares = 0.0
-  for v in velocity {
+  for axis, v in velocity {
     invariant squares >= 0.0
+    invariant identical(squares, method.sum_of_squares(velocity[..axis]))
 
     squares += v * v
   }
@@ -63,6 +79,7 @@ fn blend(previous: F64, next: F64, weight: F64) -> F64 {
   proved require previous.abs() <= 1e50 and next.abs() <= 1e50 and 0.0 <= weight <= 1.0
 
   claim is_between(result, previous, next)
+  claim identical(result, method.toward(previous, next, weight))
 
   // When the weight is near 1, rounding can carry the sum just past `next`.
   (previous + weight * (next - previous)).clamp(min(previous, next), max(previous, next))

@@ -9,6 +9,7 @@ part calibration
 must only panic explicitly
 
 import ./low_pass { is_between }
+import ./method
 import ./samples
 
 // The furthest from zero that a coordinate may be.
@@ -96,7 +97,10 @@ pub fn Filter.update(edit self, time: Duration, reading: [F64]) -> Estimate fail
   claim if fails { identical(self, old self) }
   claim @dimensions == old @dimensions and identical(@settings, old @settings)
   claim if succeeds {
-    @track is some(now) and now.time == time and identical(now.estimate, result)
+    @track is some(now)
+      and now.time == time
+      and identical(now.reading[..], reading)
+      and identical(now.estimate, result)
   }
 
   claim if succeeds {
@@ -124,6 +128,10 @@ pub fn Filter.update(edit self, time: Duration, reading: [F64]) -> Estimate fail
     every axis, x in result.position { is_between(x, last.estimate.position[axis], reading[axis]) }
   }
 
+  claim if succeeds and not restarts {
+    before is some(last) and follows(result, last, time, reading, @settings)
+  }
+
   samples.check(time, reading, @track?.time, @dimensions)
   if edit @track is some(track) and not samples.is_gap(track.time, time, @settings.max_gap) {
     track.follow(time, reading, @settings)
@@ -133,6 +141,36 @@ pub fn Filter.update(edit self, time: Duration, reading: [F64]) -> Estimate fail
   track = Track.start(time, reading)
   @track = track
   track.estimate
+}
+
+// Whether `next` is what the method makes of a sample that comes within the gap limit of `last`.
+spec fn follows(
+  next: Estimate,
+  last: Track,
+  time: Duration,
+  reading: [F64],
+  settings: Settings,
+) -> Bool {
+  seconds = (time - last.time).float_seconds()
+  speed = method.sum_of_squares(next.velocity).sqrt()
+  share = method.share(seconds, method.cutoff(settings.rest_cutoff, settings.speed_gain, speed))
+  velocity_share = method.share(seconds, settings.velocity_cutoff)
+
+  reading.size == last.reading.size == next.position.size == next.velocity.size
+    and identical(next.lag_seconds, (1.0 - share) * (last.estimate.lag_seconds + seconds))
+    and (every axis, x in next.position {
+      identical(x, method.toward(last.estimate.position[axis], reading[axis], share))
+    })
+    and every axis, v in next.velocity {
+      identical(
+        v,
+        method.toward(
+          last.estimate.velocity[axis],
+          (reading[axis] - last.reading[axis]) / seconds,
+          velocity_share,
+        ),
+      )
+    }
 }
 
 // Returns the result of the last successful `update`, or none if there hasn't been one.
@@ -162,6 +200,8 @@ fn Track.start(time: Duration, reading: [F64]) -> Track {
 fn Track.follow(edit self, time: Duration, reading: [F64], settings: Settings) {
   proved require time > @time
   proved require reading.size == @reading.size and samples.is_in_range(reading)
+
+  claim follows(@estimate, old self, time, reading, settings)
 
   seconds = (time - @time).float_seconds()
   low_pass.smooth_velocity(
