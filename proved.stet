@@ -1,0 +1,118 @@
+// Laws about what a user sees. `Filter.update` is proved to follow the method's formulas, and these
+// show that the formulas do no harm.
+
+part proofs/rounding
+
+import math { tau }
+import ./method
+import ./steady { Estimate, Filter, Settings }
+
+pub data Sample { time: Duration, reading: List<F64> }
+
+// Returns the estimates for two samples in a row. The filter may have had any others before them.
+fn two_updates(filter: Filter, first: Sample, second: Sample) -> (Estimate, Estimate) {
+  var running = copy filter
+  before = running.update(first.time, first.reading)
+  (before, running.update(second.time, second.reading))
+}
+
+spec fn seconds_between(first: Sample, second: Sample) -> F64 {
+  (second.time - first.time).float_seconds()
+}
+
+spec fn is_in_time(filter: Filter, first: Sample, second: Sample) -> Bool {
+  second.time.micros() - first.time.micros() <= filter.settings.max_gap.micros()
+}
+
+spec fn speed(estimate: Estimate) -> F64 { method.sum_of_squares(estimate.velocity).sqrt() }
+
+spec fn cutoff(filter: Filter, estimate: Estimate) -> F64 {
+  method.cutoff(filter.settings.rest_cutoff, filter.settings.speed_gain, speed(estimate))
+}
+
+// The error bounds are for these cutoffs, whose time constants go from years to under 1 ns.
+spec fn is_moderate(hertz: F64) -> Bool { 1e-9 <= hertz <= 1e9 }
+
+// Rounding is allowed for as a share of `size`, which is any bound on the two coordinates.
+spec fn is_within(from: F64, to: F64, size: F64) -> Bool {
+  1e-20 <= size <= 1e40 and from.abs() <= size and to.abs() <= size
+}
+
+// The share of the way to a reading that a first-order low-pass filter has left after one sample.
+spec fn share_left(seconds: F64, hertz: F64) -> F64 { 1.0 / (1.0 + tau * hertz * seconds) }
+
+// The pointer never sticks. It gets at least as near to the reading as the rest cutoff takes it.
+pub proof fn never_sticks(filter: Filter, first: Sample, second: Sample, axis: Size, size: F64) {
+  require axis < filter.dimensions, is_moderate(filter.settings.rest_cutoff)
+
+  claim if two_updates(filter, first, second) returns (before, after) {
+    from = before.position[axis]
+    to = second.reading[axis]
+    left = share_left(seconds_between(first, second), filter.settings.rest_cutoff)
+    if is_within(from, to, size) {
+      (to - after.position[axis]).abs() <= (to - from).abs() * left + 1e-13 * size
+    }
+  }
+
+  if two_updates(filter, first, second) returns (before, after) {
+    from = before.position[axis]
+    to = second.reading[axis]
+    seconds = seconds_between(first, second)
+    prove 1e-6 <= seconds <= 1e13
+    if is_within(from, to, size) and not is_in_time(filter, first, second) {
+      prove after.position[axis] == to
+      has_arrived(from, to, size, seconds, filter.settings.rest_cutoff, after.position[axis])
+    } else if is_within(from, to, size) {
+      prove speed(after) >= 0.0 by { squares_are_positive(after.velocity) }
+      prove filter.settings.rest_cutoff <= cutoff(filter, after)
+      prove identical(
+        after.position[axis],
+        method.toward(from, to, method.share(seconds, cutoff(filter, after))),
+      )
+      gets_nearer(from, to, size, seconds, filter.settings.rest_cutoff, cutoff(filter, after))
+    }
+  }
+}
+
+// Jitter never gets straight through. Within the gap limit, the output stays behind the reading by
+// the share that its cutoff leaves.
+pub proof fn smooths(filter: Filter, first: Sample, second: Sample, axis: Size, size: F64) {
+  require axis < filter.dimensions, is_in_time(filter, first, second)
+
+  claim if two_updates(filter, first, second) returns (before, after) {
+    from = before.position[axis]
+    to = second.reading[axis]
+    left = share_left(seconds_between(first, second), cutoff(filter, after))
+    if is_within(from, to, size) and is_moderate(cutoff(filter, after)) {
+      (to - after.position[axis] - (to - from) * left).abs() <= 1e-13 * size
+    }
+  }
+
+  if two_updates(filter, first, second) returns (before, after) {
+    from = before.position[axis]
+    to = second.reading[axis]
+    if is_within(from, to, size) and is_moderate(cutoff(filter, after)) {
+      seconds = seconds_between(first, second)
+      prove 1e-6 <= seconds <= 1e13
+      prove identical(
+        after.position[axis],
+        method.toward(from, to, method.share(seconds, cutoff(filter, after))),
+      )
+      stays_behind(from, to, size, seconds, cutoff(filter, after))
+    }
+  }
+}
+
+// Moving faster never gives a reading a smaller share of the output.
+pub proof fn faster_is_smoothed_less(settings: Settings, seconds: F64, slow: F64, fast: F64) {
+  require 1e-6 <= seconds <= 1e13, 0.0 <= slow <= fast
+
+  claim method.share(seconds, method.cutoff(settings.rest_cutoff, settings.speed_gain, slow))
+    <= method.share(seconds, method.cutoff(settings.rest_cutoff, settings.speed_gain, fast))
+
+  share_rises(
+    seconds,
+    method.cutoff(settings.rest_cutoff, settings.speed_gain, slow),
+    method.cutoff(settings.rest_cutoff, settings.speed_gain, fast),
+  )
+}
