@@ -46,10 +46,17 @@ pub type Recording { pub readonly dimensions: Dimensions, samples: List<Sample> 
   claim every sample in @samples {
     sample.reading.size == @dimensions and samples.is_in_range(sample.reading)
   }
+  claim every j in 0..@samples.size {
+    every i in 0..j { @samples[i].time < @samples[j].time }
+  }
 
 type Sample { time: Duration, reading: List<F64> }
 
-pub fn Recording.new(dimensions: Dimensions) -> Recording { Recording { dimensions, samples: [] } }
+pub fn Recording.new(dimensions: Dimensions) -> Recording {
+  claim result.dimensions == dimensions and result.samples.is_empty()
+
+  Recording { dimensions, samples: [] }
+}
 
 // Adds a sample. It refuses the same ones as `Filter.update`, and then nothing changes.
 pub fn Recording.add(edit self, time: Duration, reading: [F64]) fails Refusal {
@@ -62,6 +69,14 @@ pub fn Recording.add(edit self, time: Duration, reading: [F64]) fails Refusal {
   claim if advances and not fits { fails :wrong_dimensions }
   claim if advances and fits and not is_usable { fails :bad_coordinate }
   claim if fails { identical(self, old self) }
+  claim @dimensions == old @dimensions
+  claim if succeeds {
+    @samples.size == (old @samples).size + 1
+      and identical(@samples[..@samples.size - 1], (old @samples)[..])
+      and @samples.last() is some(added)
+      and added.time == time
+      and identical(added.reading[..], reading)
+  }
 
   samples.check(time, reading, @samples.last()?.time, @dimensions)
   @samples.push(Sample { time, reading })
@@ -87,6 +102,13 @@ pub fn Recording.noise(self) -> F64? {
 // `rest_cutoff` and `speed_gain`, and takes the others from `base`.
 pub fn Recording.calibrate(self, max_jitter: Jitter, base: Settings = Settings {}) -> Calibration
     fails CalibrationError {
+  spec is_interrupted = any i in 1..@samples.size {
+    @samples[i].time.micros() > @samples[i - 1].time.micros() + base.max_gap.micros()
+  }
+
+  claim (fails :too_few_samples) == (@samples.size < 2)
+  claim (fails :interrupted) == is_interrupted
+  claim if fails :out_of_reach(least) { not (least <= max_jitter) }
   claim if succeeds { result.jitter <= max_jitter }
   claim if succeeds {
     result.settings.max_gap == base.max_gap
