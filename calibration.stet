@@ -84,6 +84,13 @@ pub fn Recording.add(edit self, time: Duration, reading: [F64]) fails Refusal {
 
 // Returns the time from the first sample to the last, or zero if there are none.
 pub fn Recording.duration(self) -> Duration {
+  claim result
+    == if @samples.first() is some(first) and @samples.last() is some(last) {
+      last.time - first.time
+    } else {
+      0s
+    }
+
   if @samples.is_empty() { 0s } else { @samples[@samples.size - 1].time - @samples[0].time }
 }
 
@@ -109,7 +116,15 @@ pub fn Recording.calibrate(self, max_jitter: Jitter, base: Settings = Settings {
   claim (fails :too_few_samples) == (@samples.size < 2)
   claim (fails :interrupted) == is_interrupted
   claim if fails :out_of_reach(least) { not (least <= max_jitter) }
-  claim if succeeds { result.jitter <= max_jitter }
+  claim if succeeds {
+    @replay(result.settings).jitter <= result.jitter <= max_jitter
+  }
+
+  claim if succeeds {
+    spans_ten(@duration().float_seconds(), result.settings.rest_cutoff)
+  }
+
+  claim if succeeds { suits(result.settings, @replay(base).speed) }
   claim if succeeds {
     result.settings.max_gap == base.max_gap
       and result.settings.velocity_cutoff == base.velocity_cutoff
@@ -126,17 +141,25 @@ pub fn Recording.calibrate(self, max_jitter: Jitter, base: Settings = Settings {
   // More smoothing isn't always steadier. It follows a lone flicker out, since that's fast, and is
   // then slow to come back. So the least smoothing gets a trial of its own.
   var high = low_pass.cutoff_for(@shortest_interval().float_seconds() * least_time_constant)
+  prove 1e-6 <= @shortest_interval().float_seconds() <= seconds <= 1e13
+  proof ends_are_tried(@shortest_interval().float_seconds(), seconds)
+  proof tried_is_long_enough(high, seconds, 0)
   lightest = @try_cutoff(high, rest, base)
   if lightest.jitter <= max_jitter { return lightest }
 
   var low = low_pass.cutoff_for(seconds / time_constants_needed)
+  proof tried_is_long_enough(low, seconds, 0)
   var best = @try_cutoff(low, rest, base)
   if not (best.jitter <= max_jitter) {
     fail CalibrationError.out_of_reach(min(best.jitter, lightest.jitter))
   }
 
-  for _ in 0..search_steps {
+  for step in 0..search_steps {
+    invariant is_tried(low, seconds, step) and is_tried(high, seconds, step)
+
     middle = (low * high).sqrt()
+    proof middle_is_tried(low, high, seconds, step)
+    proof tried_is_long_enough(middle, seconds, step + 1)
     trial = @try_cutoff(middle, rest, base)
     if trial.jitter <= max_jitter {
       best = trial
@@ -162,6 +185,10 @@ fn Recording.has_gap(self, limit: Duration) -> Bool {
 }
 
 fn Recording.shortest_interval(self) -> Duration {
+  proved require @samples.size >= 2
+
+  claim 0s < result <= @duration()
+
   var shortest = @duration()
   for i in 1..@samples.size {
     shortest = min(shortest, @samples[i].time - @samples[i - 1].time)
@@ -172,6 +199,12 @@ fn Recording.shortest_interval(self) -> Duration {
 
 // Chooses the gain that suits a cutoff, and works out how the two would do at rest.
 fn Recording.try_cutoff(self, cutoff: F64, rest: Rest, base: Settings) -> Calibration {
+  proved require @duration() > 0s and 1e-14 <= cutoff <= 1e8
+  proved require spans_ten(@duration().float_seconds(), cutoff)
+
+  claim result.settings.rest_cutoff == cutoff
+  claim result.jitter.is_nan() or @replay(result.settings).jitter <= result.jitter
+
   gain = if rest.speed > 0.0 { cutoff_rise_at_rest * cutoff / rest.speed } else { 0.0 }
   settings = Settings {
     ..base,
@@ -186,6 +219,13 @@ fn Recording.try_cutoff(self, cutoff: F64, rest: Rest, base: Settings) -> Calibr
   // to the same readings, which hides about this share of the squared jitter.
   hidden = 2.0 * lag / @duration().float_seconds()
   replayed = @replay(settings).jitter / (1.0 - hidden).sqrt()
+  prove if not hidden.is_nan() and not replayed.is_nan() {
+    @replay(settings).jitter <= replayed
+  } by {
+    prove cutoff_at_rest >= cutoff
+    little_is_hidden(cutoff, cutoff_at_rest, @duration().float_seconds())
+    correction_raises(@replay(settings).jitter, hidden)
+  }
 
   // A short replay can be steady by luck, so expect no better than on white noise of the same size.
   weight = low_pass.weight(rest.interval, cutoff_at_rest)
@@ -199,9 +239,17 @@ type Replay { jitter: F64, speed: F64 }
 // Runs the recording through a filter that has already settled. The center stands in for the first
 // reading, whose noise would otherwise be output unsmoothed.
 fn Recording.replay(self, settings: Settings) -> Replay {
+  claim identical(
+    result.jitter,
+    (@replayed_squares(settings, @samples.size) / F64(@samples.size - 1)).sqrt(),
+  )
+
   center = @center()
   var filter = Filter.new(@dimensions, settings), squares = 0.0, speeds = 0.0
   for index, sample in @samples {
+    invariant identical(filter, @replayed(settings, index))
+    invariant identical(squares, @replayed_squares(settings, index))
+
     reading = if index == 0 { center } else { sample.reading }
     estimate = filter.update(sample.time, reading) catch _ { panic("`add` checked every sample") }
     squares += squared_distance(estimate.position, center)
@@ -228,7 +276,14 @@ fn Recording.center(self) -> List<F64> {
 fn squared_distance(a: [F64], b: [F64]) -> F64 {
   require a.size == b.size
 
+  claim identical(result, squares_between(a, b))
+
   var total = 0.0
-  for axis, x in a { total += (x - b[axis]) * (x - b[axis]) }
+  for axis, x in a {
+    invariant identical(total, squares_between(a[..axis], b[..axis]))
+
+    total += (x - b[axis]) * (x - b[axis])
+  }
+
   total
 }

@@ -4,10 +4,11 @@
 
 pub module
 
-part calibration
+part calibration, calibration_terms, proofs/search
 
 must only panic explicitly
 
+import math { tau }
 import ./low_pass { is_between }
 import ./method
 import ./samples

@@ -1,0 +1,45 @@
+// The terms that calibration's claims use. They take their numbers from NOTES.md, and not from the
+// code's constants.
+
+part of steady
+
+// Whether `seconds` is ten of the cutoff's time constants, or more, give or take rounding.
+spec fn spans_ten(seconds: F64, cutoff: F64) -> Bool { seconds * tau * cutoff >= 10.0 - 1e-9 }
+
+// Whether the gain lets a resting `speed` raise the cutoff by a quarter.
+spec fn suits(settings: Settings, speed: F64) -> Bool {
+  settings.speed_gain == if speed > 0.0 { 0.25 * settings.rest_cutoff / speed } else { 0.0 }
+}
+
+// The filter that has taken the first `count` samples, with the center as the first reading.
+spec fn Recording.replayed(self, settings: Settings, count: Int) -> Filter {
+  if not 1 <= count <= @samples.size { return Filter.new(@dimensions, settings) }
+  sample = @samples[count - 1]
+  updated(
+    @replayed(settings, count - 1),
+    sample.time,
+    if count == 1 { @center() } else { sample.reading },
+  )
+}
+
+// The sum of the squared distances from the center of that filter's outputs.
+spec fn Recording.replayed_squares(self, settings: Settings, count: Int) -> F64 {
+  if not 1 <= count <= @samples.size { return 0.0 }
+  estimate = @replayed(settings, count).estimate() else return F64.nan()
+  @replayed_squares(settings, count - 1) + squares_between(estimate.position, @center())
+}
+
+spec fn squares_between(a: [F64], b: [F64]) -> F64 {
+  if a.size == 0 or a.size != b.size { return 0.0 }
+  last = a.size - 1
+  squares_between(a[..last], b[..last]) + (a[last] - b[last]) * (a[last] - b[last])
+}
+
+// A claim can't make a call that edits, so this makes it on a copy.
+fn updated(filter: Filter, time: Duration, reading: [F64]) -> Filter {
+  claim never panics
+
+  var next = copy filter
+  _ = next.update(time, reading) catch _ {}
+  next
+}
