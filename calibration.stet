@@ -239,6 +239,7 @@ type Replay { jitter: F64, speed: F64 }
 // Runs the recording through a filter that has already settled. The center stands in for the first
 // reading, whose noise would otherwise be output unsmoothed.
 fn Recording.replay(self, settings: Settings) -> Replay {
+  claim never panics
   claim identical(
     result.jitter,
     (@replayed_squares(settings, @samples.size) / F64(@samples.size - 1)).sqrt(),
@@ -249,6 +250,10 @@ fn Recording.replay(self, settings: Settings) -> Replay {
   for index, sample in @samples {
     invariant identical(filter, @replayed(settings, index))
     invariant identical(squares, @replayed_squares(settings, index))
+    invariant filter.dimensions == @dimensions
+    invariant if filter.track is some(track) {
+      index > 0 and track.time == @samples[index - 1].time
+    }
 
     reading = if index == 0 { center } else { sample.reading }
     estimate = filter.update(sample.time, reading) catch _ { panic("`add` checked every sample") }
@@ -263,7 +268,7 @@ fn Recording.replay(self, settings: Settings) -> Replay {
 // Returns the mean of the readings. Unlike a sum that's divided at the end, a running mean is exact
 // when they're all the same, and can't be rounded out of their range.
 fn Recording.center(self) -> List<F64> {
-  claim result.size == @dimensions
+  claim result.size == @dimensions and samples.is_in_range(result)
 
   var center = List.filled(@dimensions, 0.0)
   for index, sample in @samples {

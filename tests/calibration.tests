@@ -222,3 +222,15 @@ test "no recording or settings make calibration panic" (
   calibration = recording.calibrate(target, base) catch _ { return }
   expect calibration.jitter.is_finite() and calibration.rest_lag_seconds.is_finite()
 }
+
+// The gain divides by the resting speed, and the prover can't follow numbers this small.
+test "the gain stays finite for the slowest movement at the highest sample rate" {
+  (base, still) = (Settings { velocity_cutoff: each(1e-300, 3.0, 1e300) }, each(1, 50))
+  for exponent in -323..=40 {
+    var recording = Recording.new(1)
+    for i in 0..still { recording.add(i * 1us, [0.0]) }
+    recording.add(still * 1us, [min(F64(10).pow(F64(exponent)), 1e40)])
+    calibration = recording.calibrate(F64.infinity(), base)
+    expect calibration.jitter.is_finite() and calibration.rest_lag_seconds.is_finite()
+  }
+}
