@@ -15,6 +15,11 @@ test "the noise is the readings' spread around their mean" {
   expect recording.duration() == 20ms
 }
 
+test "every sample of a long recording counts equally toward the noise" {
+  ramp = record(List.filled_by(10_000, i => [F64(i), 0.0]))
+  expect ramp.noise() is some(noise) and noise.is_near((10_000.0 * 10_001.0 / 12.0).sqrt(), 1e-6)
+}
+
 test "a pointer that's perfectly still has no noise" {
   expect record([[0.1, -1e40]; 50]).noise() == 0.0
 }
@@ -65,7 +70,7 @@ fn jitter_in_use(settings: Settings, seed: Int, memory: F64) -> F64 {
 test "the suggested settings give about the desired jitter on new readings" {
   (seed, target) = (each(0..10), each(0.25, 0.5))
   calibration = record(resting(seed, 300)).calibrate(target)
-  expect 0.999 * target <= calibration.jitter <= target
+  expect 0.99999 * target <= calibration.jitter <= target
   expect jitter_in_use(calibration.settings, seed + 100, 0.0).is_near(target, 0.15 * target)
 }
 

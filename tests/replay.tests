@@ -92,14 +92,18 @@ test "suggested settings suit the recording, in any dimension and from any base"
   expect jitter <= target / rest.unit + 1e-9
   expect 1.0 / (tau * settings.rest_cutoff) <= rest.seconds() / 10.0 * (1.0 + 1e-12)
 
+  // The estimate is the worse of the replay, allowing for the fitted mean, and of white noise.
+  lag = calibration.rest_lag_seconds
+  interval = rest.seconds() / F64(steps.size - 1)
+  replayed = jitter / (1.0 - 2.0 * lag / rest.seconds()).sqrt()
+  on_white_noise = rest.spread(rest.readings) / (1.0 + 2.0 * lag / interval).sqrt()
+  expect (calibration.jitter / rest.unit).is_near(max(replayed, on_white_noise), 1e-6)
+
   // Resting noise raises the cutoff by a quarter, and the lag is that of the raised cutoff.
   rise = settings.speed_gain * speed * rest.unit / settings.rest_cutoff
   is_still = rest.readings.all(reading => reading == rest.readings[0])
   expect if is_still { settings.speed_gain == 0.0 } else { rise.is_near(0.25, 1e-6) }
-  expect (calibration.rest_lag_seconds * tau * settings.rest_cutoff * (1.0 + rise)).is_near(
-    1.0,
-    1e-6,
-  )
+  expect (lag * tau * settings.rest_cutoff * (1.0 + rise)).is_near(1.0, 1e-6)
 }
 
 test "any recording that's already steady enough gets next to no smoothing" (
