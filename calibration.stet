@@ -141,25 +141,22 @@ pub fn Recording.calibrate(self, max_jitter: Jitter, base: Settings = Settings {
   // More smoothing isn't always steadier. It follows a lone flicker out, since that's fast, and is
   // then slow to come back. So the least smoothing gets a trial of its own.
   var high = low_pass.cutoff_for(@shortest_interval().float_seconds() * least_time_constant)
-  prove 1e-6 <= @shortest_interval().float_seconds() <= seconds <= 1e13
   proof ends_are_tried(@shortest_interval().float_seconds(), seconds)
-  proof tried_is_long_enough(high, seconds, 0)
   lightest = @try_cutoff(high, rest, base)
   if lightest.jitter <= max_jitter { return lightest }
 
   var low = low_pass.cutoff_for(seconds / time_constants_needed)
-  proof tried_is_long_enough(low, seconds, 0)
   var best = @try_cutoff(low, rest, base)
   if not (best.jitter <= max_jitter) {
     fail CalibrationError.out_of_reach(min(best.jitter, lightest.jitter))
   }
 
   for step in 0..search_steps {
+    // Neither end goes below the lowest cutoff by more than rounding.
     invariant is_tried(low, seconds, step) and is_tried(high, seconds, step)
 
     middle = (low * high).sqrt()
     proof middle_is_tried(low, high, seconds, step)
-    proof tried_is_long_enough(middle, seconds, step + 1)
     trial = @try_cutoff(middle, rest, base)
     if trial.jitter <= max_jitter {
       best = trial
@@ -250,7 +247,6 @@ fn Recording.replay(self, settings: Settings) -> Replay {
   for index, sample in @samples {
     invariant identical(filter, @replayed(settings, index))
     invariant identical(squares, @replayed_squares(settings, index))
-    invariant filter.dimensions == @dimensions
     invariant if filter.track is some(track) {
       index > 0 and track.time == @samples[index - 1].time
     }
@@ -284,11 +280,6 @@ fn squared_distance(a: [F64], b: [F64]) -> F64 {
   claim identical(result, squares_between(a, b))
 
   var total = 0.0
-  for axis, x in a {
-    invariant identical(total, squares_between(a[..axis], b[..axis]))
-
-    total += (x - b[axis]) * (x - b[axis])
-  }
-
+  for axis, x in a { total += (x - b[axis]) * (x - b[axis]) }
   total
 }

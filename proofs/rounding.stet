@@ -22,13 +22,6 @@ proof fn share_is_a_fraction(seconds: F64, hertz: F64) {
   claim 0.0 <= method.share(seconds, hertz) <= 1.0
 }
 
-proof fn shares_add_up(seconds: F64, hertz: F64) {
-  require 1e-6 <= seconds <= 1e13, is_moderate(hertz)
-
-  claim 0.0 <= share_left(seconds, hertz) <= 1.0
-  claim (1.0 - method.share(seconds, hertz) - share_left(seconds, hertz)).abs() <= 2e-15
-}
-
 proof fn leaves_at_most(from: F64, to: F64, size: F64, part: F64, left: F64) {
   require is_within(from, to, size), 0.0 <= part <= 1.0, 0.0 <= left <= 1.0
   require 1.0 - part <= left + 1e-14
@@ -56,8 +49,6 @@ proof fn gets_nearer(from: F64, to: F64, size: F64, seconds: F64, low: F64, high
 
   share_rises(seconds, low, high)
   share_is_a_fraction(seconds, high)
-  share_is_a_fraction(seconds, low)
-  shares_add_up(seconds, low)
   leaves_at_most(from, to, size, method.share(seconds, high), share_left(seconds, low))
 }
 
@@ -70,8 +61,6 @@ proof fn stays_behind(from: F64, to: F64, size: F64, seconds: F64, hertz: F64) {
       - (to - from) * share_left(seconds, hertz)
   ).abs() <= 1e-13 * size
 
-  share_is_a_fraction(seconds, hertz)
-  shares_add_up(seconds, hertz)
   leaves_about(from, to, size, method.share(seconds, hertz), share_left(seconds, hertz))
 }
 

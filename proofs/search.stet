@@ -6,8 +6,6 @@ proof fn correction_raises(jitter: F64, hidden: F64) {
   require jitter >= 0.0, 0.0 <= hidden <= 0.5
 
   claim jitter <= jitter / (1.0 - hidden).sqrt()
-
-  prove 0.0 < (1.0 - hidden).sqrt() <= 1.0
 }
 
 // Whether a search that has taken `steps` may try this cutoff. Each step can round it down a
@@ -24,7 +22,6 @@ proof fn middle_is_tried(low: F64, high: F64, seconds: F64, steps: Int) {
   claim is_tried(low, seconds, steps + 1) and is_tried(high, seconds, steps + 1)
 
   least = 10.0 / (tau * seconds) * (1.0 - F64(steps + 1) * 1e-14)
-  prove 1e-13 <= least <= 1e7
   prove least * least <= low * high
 }
 
@@ -33,12 +30,6 @@ proof fn ends_are_tried(shortest: F64, seconds: F64) {
 
   claim is_tried(low_pass.cutoff_for(shortest * least_time_constant), seconds, 0)
   claim is_tried(low_pass.cutoff_for(seconds / time_constants_needed), seconds, 0)
-}
-
-proof fn tried_is_long_enough(cutoff: F64, seconds: F64, steps: Int) {
-  require 1e-6 <= seconds <= 1e13, 0 <= steps <= 100, is_tried(cutoff, seconds, steps)
-
-  claim spans_ten(seconds, cutoff)
 }
 
 proof fn little_is_hidden(cutoff: F64, raised: F64, seconds: F64) {
