@@ -3,13 +3,14 @@
 ## Open questions
 - **Should one timestamp from the far future lock the filter out?** By SPEC.md it's a long gap, so it's accepted, and the true times after it don't advance, so they're refused. We follow SPEC.md, and a caller recovers with `reset`.
 - **What is "steadiness"?** We take it as jitter: the root mean square distance of the output from the resting point, in the caller's own units.
+- **Does a recording's first reading count against the desired steadiness?** A new filter outputs it unsmoothed, whatever the settings are. So rule 7 is about a filter that has settled: the recording's mean stands in for that reading.
 - **Is a gap measured from a refused sample?** No, from the last accepted one, since a refused sample changes nothing.
 
 ## Rules that must always hold
 1. The pointer never overshoots: each smoothed coordinate lies between its previous output and the new reading.
 2. A sample whose time doesn't advance is refused, and a refused sample changes nothing.
 3. After a gap longer than the limit, the output restarts exactly at the next reading.
-4. A good sample is never refused, and no sample leaves a NaN or an infinity in the position or the velocity.
+4. A good sample is never refused, and no sample leaves a NaN or an infinity in the position, the velocity or the lag.
 5. Moving faster never gets more smoothing, and the delay doesn't depend on the device's sample rate.
 6. The velocity and the lag are honest: in steady movement they're the true velocity and the true delay.
 7. Calibration never suggests settings that miss the desired steadiness on the recording. If it can't find any, it says so.

@@ -68,12 +68,28 @@ It fails with `:too_few_samples`, with `:interrupted` if the recording has a gap
 The result is an estimate. On simulated white noise, two seconds at 120 Hz gave no more than about 15% over the desired jitter in 19 runs of 20. A slow tremor needs a longer recording, and a short one that only just passes can be 50% over or more. It hasn't been tried on real devices.
 
 ## What's proved
-These hold for any number of dimensions and any settings, with floating-point rounding taken into account.
+These hold for any number of dimensions, with floating-point rounding taken into account, and for any settings unless they say otherwise.
+
+**The filter**
 - Each smoothed coordinate lies between its previous output and the new reading.
-- A sample is refused exactly when its time doesn't advance, it has the wrong number of coordinates, or one of them is a NaN or out of range. A refused sample changes nothing. The same goes for a recording.
+- A sample is refused exactly when its time doesn't advance, it has the wrong number of coordinates, or one of them is a NaN or out of range, and the failure names the first of those. A refused sample changes nothing.
 - At the first sample, after a reset, and after a gap longer than `max_gap`, the position is exactly the reading, and the velocity and the lag are zero.
-- The position and the velocity are always finite, and `update` never panics.
+- At any other sample, the position, the velocity and the lag are exactly what the method's formulas give (`follows` in steady.stet, and method.stet). The speed counts every axis. In those formulas, a higher speed never gives a reading a smaller share of the output.
+- The output never sticks: it gets at least as near to the reading as a plain low-pass filter at `rest_cutoff` would. Nor does it skip its smoothing: within `max_gap`, it moves as far as such a filter would at the cutoff for its speed. These two are proved for cutoffs from 1e-9 to 1e9 Hz, to within 1e-13 of the larger coordinate, or 1e-33 if that's more (proved.stet).
+- The position, the velocity and the lag are always finite, the lag is never negative, and `update` never panics.
+- `estimate()` returns the result of the last accepted sample, or none for a filter that's new or was reset.
 
-**Checked on every call:** `calibrate` only returns settings whose estimated jitter is within what you asked for.
+**Calibration**
+- A recording refuses samples by the same rules as a filter, and keeps each one that it accepts, unchanged and in order.
+- `calibrate` fails with `:too_few_samples` exactly when there are fewer than two, and with `:interrupted` exactly when an interval is longer than `max_gap`.
+- The suggested settings keep your `max_gap` and `velocity_cutoff`, and their time constant at rest is at most a tenth of the recording, give or take rounding.
+- The reported jitter is never less than that of a real Filter which replays the recording with those settings, starting from the resting point. Finding the resting point is only tested.
+- The suggested gain lets the resting speed, as measured with your `velocity_cutoff`, raise the cutoff by a quarter. Measuring that speed is only tested.
 
-**Only tested:** how much is smoothed, that it's less at higher speeds and the same at any sample rate, that shorter gaps don't restart, and the values of the velocity and the lag. The tests compare those with exact answers for steady movement, and with a separate model. Calibration's measurements and estimates are tested on simulated noise.
+**Checked on every call:** `calibrate` only returns settings whose reported jitter is within what you asked for, and so the replay's is too.
+
+**Only tested**
+- In steady movement, the velocity and the lag are the true ones, and the delay is the same at any sample rate. The tests compare those with exact answers, and with a separate model in up to seven dimensions.
+- The defaults, and the value of the limit on coordinates.
+- `calibrate` finds settings with little lag, accepts the `least` that it offers, hardly smooths a pointer that's already steady, and doesn't panic. Those, `noise()` and `rest_lag_seconds` are tested on generated recordings, most of them in up to five dimensions.
+- How well the suggested settings do on new readings, which is tested on simulated noise.
