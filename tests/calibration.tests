@@ -74,6 +74,28 @@ test "the suggested settings give about the desired jitter on new readings" {
   expect jitter_in_use(calibration.settings, seed + 100, 0.0).is_near(target, 0.15 * target)
 }
 
+// Eight samples come within 70 µs, 60 times a second, as they do if they're stamped on arrival.
+fn batched_time(index: Int) -> Duration { (index / 8) * 16_667us + (index % 8) * 10us }
+
+// Only the first of a batch counts for much, so smoothing removes less noise than the rate
+// suggests.
+test "the steadiest suggestion for batched samples gives about its jitter on new readings" {
+  seed = each(0..10)
+  var recording = Recording.new(2), least = 0.0
+  for index, reading in resting(seed, 960) { recording.add(batched_time(index), reading) }
+  _ = recording.calibrate(0.0) catch :out_of_reach(jitter) { least = jitter }
+
+  var filter = Filter.new(2, recording.calibrate(least).settings), squares = 0.0
+  for index, reading in resting(seed + 100, 50_000) {
+    position = filter.update(batched_time(index), reading).position
+    if index >= 2000 {
+      squares += (position[0] - 500.0).powi(2) + (position[1] + 200.0).powi(2)
+    }
+  }
+
+  expect (squares / 48_000.0).sqrt() <= 1.15 * least
+}
+
 test "a slow tremor gets more smoothing than white noise of the same size" {
   seed = each(0..10)
   tremor = record(resting(seed, 600, 0.8)).calibrate(0.5)
