@@ -56,6 +56,24 @@ fn Trace.replay(self, settings: Settings) -> (F64, F64) {
   (@spread(positions), speeds / F64(positions.size))
 }
 
+// Returns the jitter that a settled filter with this fixed lag leaves of white noise, if that's as
+// large as the recording's and comes at its intervals. Each reading is a 1 on an axis of its own,
+// so the position holds each one's share, and the variances of independent readings add up.
+fn Trace.on_white_noise(self, lag: F64) -> F64 {
+  (laps, count) = (5, @times.size - 1)
+  settings = Settings { rest_cutoff: 1.0 / (tau * lag), speed_gain: 0.0 }
+  var filter = Filter.new(laps * count, settings), time = 0s, squares = 0.0
+  _ = filter.update(time, List.filled(laps * count, 0.0))
+  for step in 0..laps * count {
+    time += @times[step % count + 1] - @times[step % count]
+    reading = List.filled_by(laps * count, axis => if axis == step { 1.0 } else { 0.0 })
+    shares = filter.update(time, reading).position
+    if step / count == laps - 1 { squares += shares.sum(share => share * share) }
+  }
+
+  @spread(@readings) * (squares / F64(count)).sqrt()
+}
+
 test "the noise counts every axis" (dimensions: Dimensions, steps: Steps, exponent: Exponent) {
   rest = Trace.new(dimensions, steps, exponent)
   expect rest.recording().noise() is some(noise)
@@ -94,16 +112,30 @@ test "suggested settings suit the recording, in any dimension and from any base"
 
   // The estimate is the worse of the replay, allowing for the fitted mean, and of white noise.
   lag = calibration.rest_lag_seconds
-  interval = rest.seconds() / F64(steps.size - 1)
   replayed = jitter / (1.0 - 2.0 * lag / rest.seconds()).sqrt()
-  on_white_noise = rest.spread(rest.readings) / (1.0 + 2.0 * lag / interval).sqrt()
-  expect (calibration.jitter / rest.unit).is_near(max(replayed, on_white_noise), 1e-6)
+  expect (calibration.jitter / rest.unit).is_near(max(replayed, rest.on_white_noise(lag)), 1e-6)
 
   // Resting noise raises the cutoff by a quarter, and the lag is that of the raised cutoff.
   rise = settings.speed_gain * speed * rest.unit / settings.rest_cutoff
   is_still = rest.readings.all(reading => reading == rest.readings[0])
   expect if is_still { settings.speed_gain == 0.0 } else { rise.is_near(0.25, 1e-6) }
   expect (lag * tau * settings.rest_cutoff * (1.0 + rise)).is_near(1.0, 1e-6)
+}
+
+test "no suggestion promises less jitter than white noise would leave, at any intervals" (
+  dimensions: Dimensions,
+  steps: Steps,
+  share: u8,
+) {
+  rest = Trace.new(dimensions, steps, 0)
+  recording = rest.recording()
+  calibration = recording.calibrate(
+    rest.spread(rest.readings) * F64(share) / 255.0
+  ) catch :out_of_reach(least) {
+    recording.calibrate(least)
+  }
+
+  expect rest.on_white_noise(calibration.rest_lag_seconds) <= calibration.jitter * (1.0 + 1e-9)
 }
 
 test "any recording that's already steady enough gets next to no smoothing" (
