@@ -136,7 +136,7 @@ pub fn Recording.calibrate(self, max_jitter: Jitter, base: Settings = Settings {
   seconds = @duration().float_seconds()
 
   // The velocity comes from the readings alone, so every trial has the same resting speed.
-  rest = Rest { noise, speed: @replay(base).speed, interval: seconds / F64(@samples.size - 1) }
+  rest = Rest { noise, speed: @replay(base).speed }
 
   // More smoothing isn't always steadier. It follows a lone flicker out, since that's fast, and is
   // then slow to come back. So the least smoothing gets a trial of its own.
@@ -169,9 +169,8 @@ pub fn Recording.calibrate(self, max_jitter: Jitter, base: Settings = Settings {
   best
 }
 
-// What a recording shows: its noise, the mean speed that a filter sees in it, and the mean seconds
-// between its samples.
-type Rest { noise: F64, speed: F64, interval: F64 }
+// What a recording shows: its noise, and the mean speed that a filter sees in it.
+type Rest { noise: F64, speed: F64 }
 
 fn Recording.has_gap(self, limit: Duration) -> Bool {
   for i in 1..@samples.size {
@@ -225,9 +224,27 @@ fn Recording.try_cutoff(self, cutoff: F64, rest: Rest, base: Settings) -> Calibr
   }
 
   // A short replay can be steady by luck, so expect no better than on white noise of the same size.
-  weight = low_pass.weight(rest.interval, cutoff_at_rest)
-  on_white_noise = rest.noise * (weight / (2.0 - weight)).sqrt()
+  on_white_noise = rest.noise * @white_noise_left(cutoff_at_rest)
   Calibration { settings, jitter: max(replayed, on_white_noise), rest_lag_seconds: lag }
+}
+
+// Returns the share of white noise that gets through a settled filter with a fixed cutoff, if the
+// recording's intervals repeat. Uneven ones let more through, since a few readings weigh the most.
+fn Recording.white_noise_left(self, cutoff: F64) -> F64 {
+  // The output's variance is `added` by the readings so far, plus `kept` times what it began with.
+  var added = 0.0, kept = 1.0, total_added = 0.0, total_kept = 0.0
+  for i in 1..@samples.size {
+    weight = low_pass.weight((@samples[i].time - @samples[i - 1].time).float_seconds(), cutoff)
+    decay = (1.0 - weight) * (1.0 - weight)
+    added = decay * added + weight * weight
+    kept *= decay
+    total_added += added
+    total_kept += kept
+  }
+
+  // A filter that has settled ends the recording with the variance that it began with.
+  settled = added / (1.0 - kept)
+  ((total_added + total_kept * settled) / F64(@samples.size - 1)).sqrt()
 }
 
 // A filter's jitter and its mean speed over a recording.
