@@ -142,6 +142,22 @@ test "a still pointer that flickered once is steady enough, though smoothing wou
   expect recording.calibrate(least).jitter <= least
 }
 
+// White noise, with one reading that's far out. Moderate smoothing suits this better than some
+// heavier smoothing does.
+fn glitched(count: Size, distance: F64) -> Recording {
+  var readings = resting(1, count)
+  readings[100][0] += distance
+  record(readings)
+}
+
+test "a glitch in the recording doesn't cost lag that isn't needed" {
+  expect glitched(1000, 70.0).calibrate(2.23).rest_lag_seconds < 0.013
+}
+
+test "a jitter that only moderate smoothing reaches isn't refused" {
+  expect glitched(300, 70.0).calibrate(3.95).jitter <= 3.95
+}
+
 test "a pointer whose samples come in batches can be steady enough too" {
   var recording = Recording.new(1)
   for i in 0..320 {
