@@ -1,4 +1,5 @@
 import math { tau }
+import random
 
 // With this cutoff, the time constant is 100 ms.
 const tenth_of_a_second = Settings { rest_cutoff: 10.0 / tau, speed_gain: 0.0 }
@@ -234,4 +235,44 @@ test "new settings apply from the next sample, without a restart" {
   _ = filter.update(0s, [0.0])
   filter.settings = tenth_of_a_second
   expect filter.update(100ms, [10.0]).position[0].is_near(5.0, 1e-12)
+}
+
+type Count = Int where 50 <= it <= 400
+type Glitches = List<(u16, i8)> where it.size <= 3
+
+// Records noise of size 1, in batches that are 10 ms apart. Each glitch moves one reading.
+fn glitchy_recording(seed: Int, count: Count, batch: Size, glitches: Glitches) -> Recording {
+  var rng = random.new(seed), recording = Recording.new(1)
+  for i in 0..count {
+    offset =
+      glitches.sum(((at, distance)) => if Int(at) % count == i { F64(distance) } else { 0.0 })
+    recording.add((i / batch) * 10ms + (i % batch) * 20us, [rng.normal() + offset])
+  }
+
+  recording
+}
+
+test "if an allowed cutoff is steady enough by 1%, calibration finds as little lag" (
+  seed: Int,
+  count: Count,
+  is_batched: Bool,
+  glitches: Glitches,
+) {
+  recording = glitchy_recording(seed, count, if is_batched { 4 } else { 1 }, glitches)
+  noise = recording.noise() else panic("it has samples")
+  rest = Rest { noise, speed: recording.replay(Settings {}).speed }
+
+  // The time constants go from a tenth of the recording to a hundredth of its shortest interval.
+  lowest = 10.0 / (tau * recording.duration().float_seconds())
+  highest = 100.0 / (tau * recording.shortest_interval().float_seconds())
+  cutoffs = List.filled_by(60, i => lowest * (highest / lowest).pow(F64(i) / 60.0))
+  trials = cutoffs.map(cutoff => recording.try_cutoff(cutoff, rest, Settings {}))
+
+  // A search is likeliest to miss a cutoff that's steadier than its neighbors.
+  for i, trial in trials {
+    is_dip = trials[max(i - 1, 0)..min(i + 2, trials.size)].all(near => trial.jitter <= near.jitter)
+    if is_dip or i == seed.floor_mod(trials.size) {
+      expect recording.calibrate(1.01 * trial.jitter).rest_lag_seconds <= trial.rest_lag_seconds
+    }
+  }
 }
