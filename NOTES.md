@@ -21,5 +21,5 @@
 - Calibration never suggests a time constant longer than a tenth of the recording.
 - The suggested gain lets resting noise raise the cutoff by a quarter. It's 0 if the recording shows no movement at all.
 - A pointer that's already steady enough gets next to no smoothing: a lag of at most about a hundredth of its shortest sample interval. That's so whenever the desired jitter is 2% or more above the recording's noise.
-- The `least` in `:out_of_reach` is the better of the most and the least smoothing. If a still pointer flickered, a setting between them can be a few percent steadier, and isn't looked for.
+- Calibration suggests the least smoothing that's steady enough, even where more smoothing would be less steady. It tries cutoffs 10% apart, so it can pass over one that's steady enough by less than about 1%. The `least` in `:out_of_reach` is the best of those that it tried.
 - Distances and speeds are squared, so those below about 1e-150 may count as zero.

@@ -12,8 +12,11 @@ const least_time_constant = 0.01
 // Noise looks like slow movement. The suggested gain lets it raise the cutoff by this share.
 const cutoff_rise_at_rest = 0.25
 
-// This many halvings find the cutoff to about six digits.
-const search_steps = 24
+// Each cutoff that's tried is this share of the last, until one is steady enough.
+const cutoff_step = 0.9
+
+// This many halvings of that step find the cutoff to about six digits.
+const search_steps = 18
 
 // A root mean square distance from the resting point, in the position's units.
 pub type Jitter = F64 where it >= 0.0
@@ -138,17 +141,26 @@ pub fn Recording.calibrate(self, max_jitter: Jitter, base: Settings = Settings {
   // The velocity comes from the readings alone, so every trial has the same resting speed.
   rest = Rest { noise, speed: @replay(base).speed }
 
-  // More smoothing isn't always steadier. It follows a lone flicker out, since that's fast, and is
-  // then slow to come back. So the least smoothing gets a trial of its own.
-  var high = low_pass.cutoff_for(@shortest_interval().float_seconds() * least_time_constant)
+  highest = low_pass.cutoff_for(@shortest_interval().float_seconds() * least_time_constant)
+  lowest = low_pass.cutoff_for(seconds / time_constants_needed)
   proof ends_are_tried(@shortest_interval().float_seconds(), seconds)
-  lightest = @try_cutoff(high, rest, base)
-  if lightest.jitter <= max_jitter { return lightest }
+  var best = @try_cutoff(highest, rest, base)
+  if best.jitter <= max_jitter { return best }
 
-  var low = low_pass.cutoff_for(seconds / time_constants_needed)
-  var best = @try_cutoff(low, rest, base)
-  if not (best.jitter <= max_jitter) {
-    fail CalibrationError.out_of_reach(min(best.jitter, lightest.jitter))
+  // More smoothing isn't always steadier. It follows a glitch out, since that's fast, and is then
+  // slow to come back, and it stops averaging a batch of samples. So step down to the first cutoff
+  // that's steady enough, and only bisect that last step.
+  var low = highest, high = highest, least = best.jitter
+  while not (best.jitter <= max_jitter) {
+    invariant is_tried(low, seconds, 0) and is_tried(high, seconds, 0)
+    invariant best.jitter <= max_jitter or not (least <= max_jitter)
+    invariant suits(best.settings, rest.speed)
+
+    if low <= lowest { fail CalibrationError.out_of_reach(least) }
+    high = low
+    low = max(cutoff_step * low, lowest)
+    best = @try_cutoff(low, rest, base)
+    least = min(least, best.jitter)
   }
 
   for step in 0..search_steps {
@@ -198,7 +210,7 @@ fn Recording.try_cutoff(self, cutoff: F64, rest: Rest, base: Settings) -> Calibr
   proved require @duration() > 0s and 1e-14 <= cutoff <= 1e8
   proved require spans_ten(@duration().float_seconds(), cutoff)
 
-  claim result.settings.rest_cutoff == cutoff
+  claim result.settings.rest_cutoff == cutoff and suits(result.settings, rest.speed)
   claim result.jitter.is_nan() or @replay(result.settings).jitter <= result.jitter
 
   gain = if rest.speed > 0.0 { cutoff_rise_at_rest * cutoff / rest.speed } else { 0.0 }
