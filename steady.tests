@@ -268,6 +268,11 @@ test "if an allowed cutoff is steady enough by 1%, calibration finds as little l
   cutoffs = List.filled_by(60, i => lowest * (highest / lowest).pow(F64(i) / 60.0))
   trials = cutoffs.map(cutoff => recording.try_cutoff(cutoff, rest, Settings {}))
 
+  var least = 0.0
+  _ = recording.calibrate(0.0) catch :out_of_reach(jitter) { least = jitter }
+  expect trials.all(trial => least <= 1.01 * trial.jitter)
+  expect recording.calibrate(least) succeeds
+
   // A search is likeliest to miss a cutoff that's steadier than its neighbors.
   for i, trial in trials {
     is_dip = trials[max(i - 1, 0)..min(i + 2, trials.size)].all(near => trial.jitter <= near.jitter)
