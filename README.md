@@ -34,7 +34,7 @@ A time is a Duration from any fixed moment, and so counts whole microseconds. Us
 | `velocity_cutoff` | 3 Hz | Smooths the velocity. Raise it to notice starts and stops sooner. |
 | `max_gap` | `250ms` | After a longer gap, the output restarts at the new reading. |
 
-Cutoffs and the gap must be positive, the gain can't be negative, and all must be finite. Breaking that panics, so pass a number from outside through `Hertz.of`, `Gain.of` or `Gap.of`, which return none instead.
+Cutoffs and the gap must be positive, the gain can't be negative, and all must be finite. Breaking that panics, as does asking for fewer than one dimension, or for a jitter that's negative or a NaN. So pass a number from outside through `Hertz.of`, `Gain.of`, `Gap.of`, `Dimensions.of` or `Jitter.of`, which return none instead.
 
 The method is that of the 1€ filter (Casiez, Roussel and Vogel, 2012), except that the velocity is measured between readings, so that it's the true one. A `beta` that was tuned for that filter will usually need raising.
 
@@ -63,9 +63,9 @@ fn main() {
 ```
 `calibrate` chooses `rest_cutoff` and `speed_gain`. To choose the other settings, pass yours as a second argument. `recording.noise()` is the jitter before smoothing, and `recording.duration()` is how long you've recorded.
 
-It fails with `:too_few_samples`, with `:interrupted` if the recording has a gap longer than `max_gap`, or with `:out_of_reach(least)` if the recording is too short or unsteady to support that jitter. Then record for longer, or ask for `least`.
+It fails with `:too_few_samples`, with `:interrupted` if the recording has a gap longer than `max_gap`, or with `:out_of_reach(least)` if the recording is too short or unsteady to support that jitter. Then record for longer, or ask for `least`. A longer recording hardly helps if the noise is an occasional flicker, as on a screen that reports whole pixels. The suggested gain takes a flicker for movement and lets it through, so set a lower `speed_gain` by hand.
 
-The result is an estimate. On simulated white noise, two seconds at 120 Hz gave no more than about 15% over the desired jitter in 19 runs of 20. A slow tremor needs a longer recording, and a short one that only just passes can be 50% over or more. It hasn't been tried on real devices.
+The result is an estimate, and is for a filter that has settled: each stroke starts at its first reading, noise and all. On simulated white noise, evenly spaced or not, two seconds at 120 Hz gave no more than about 15% over the desired jitter in 19 runs of 20, or 25% for a jitter that few such recordings reach. A slow tremor needs a longer recording, and a short one that only just passes can give twice the jitter or more. It hasn't been tried on real devices.
 
 ## What's proved
 These hold for any number of dimensions, with floating-point rounding taken into account, and for any settings unless they say otherwise.
@@ -83,7 +83,7 @@ These hold for any number of dimensions, with floating-point rounding taken into
 - A recording refuses samples by the same rules as a filter, and keeps each one that it accepts, unchanged and in order.
 - `calibrate` fails with `:too_few_samples` exactly when there are fewer than two, and with `:interrupted` exactly when an interval is longer than `max_gap`.
 - The suggested settings keep your `max_gap` and `velocity_cutoff`, and their time constant at rest is at most a tenth of the recording, give or take rounding.
-- The reported jitter is never less than that of a real Filter which replays the recording with those settings, starting from the resting point. Finding the resting point is only tested.
+- The reported jitter is never less than that of a real Filter which replays the recording with those settings, starting from the resting point. Finding the resting point is only tested. Both are measured by squaring, so distances below about 1e-150 may count as zero.
 - The suggested gain lets the resting speed, as measured with your `velocity_cutoff`, raise the cutoff by a quarter. Measuring that speed is only tested.
 
 **Checked on every call:** `calibrate` only returns settings whose reported jitter is within what you asked for, and so the replay's is too.
@@ -91,5 +91,5 @@ These hold for any number of dimensions, with floating-point rounding taken into
 **Only tested**
 - In steady movement, the velocity and the lag are the true ones, and the delay is the same at any sample rate. The tests compare those with exact answers, and with a separate model in up to seven dimensions.
 - The defaults, and the value of the limit on coordinates.
-- `calibrate` finds settings with little lag, accepts the `least` that it offers, hardly smooths a pointer that's already steady, and doesn't panic. Those, `noise()` and `rest_lag_seconds` are tested on generated recordings, most of them in up to five dimensions.
+- `calibrate` finds the cutoff with the least lag, unless that's steady enough by less than 1%. It allows for white noise at the recording's real intervals, accepts the `least` that it offers, hardly smooths a pointer that's already steady, ends, and doesn't panic. Those, `noise()` and `rest_lag_seconds` are tested on generated recordings, most of them in up to five dimensions.
 - How well the suggested settings do on new readings, which is tested on simulated noise.
