@@ -152,8 +152,9 @@ pub fn Recording.calibrate(self, max_jitter: Jitter, base: Settings = Settings {
   // that's steady enough, and only bisect that last step.
   var low = highest, high = highest, least = best.jitter
   while not (best.jitter <= max_jitter) {
-    invariant is_tried(low, seconds, 0) and is_tried(high, seconds, 0)
     invariant best.jitter <= max_jitter or not (least <= max_jitter)
+
+    // The prover can find this by itself, but takes a minute longer.
     invariant suits(best.settings, rest.speed)
 
     if low <= lowest { fail CalibrationError.out_of_reach(least) }
