@@ -127,6 +127,13 @@ pub fn Recording.calibrate(self, max_jitter: Jitter, base: Settings = Settings {
     spans_ten(@duration().float_seconds(), result.settings.rest_cutoff)
   }
 
+  // Nothing in the recording is taken for movement.
+  claim if succeeds {
+    every i in 0..@samples.size {
+      at_most_doubles(result.settings, @replayed_speed(result.settings, i))
+    }
+  }
+
   claim if succeeds { suits(result.settings, @replay(base).speed) }
   claim if succeeds {
     result.settings.max_gap == base.max_gap

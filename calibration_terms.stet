@@ -11,6 +11,11 @@ spec fn suits(settings: Settings, speed: F64) -> Bool {
   settings.speed_gain == if speed > 0.0 { 0.25 * settings.rest_cutoff / speed } else { 0.0 }
 }
 
+// Whether this speed adds no more than `rest_cutoff` to the cutoff, give or take rounding.
+spec fn at_most_doubles(settings: Settings, speed: F64) -> Bool {
+  speed == 0.0 or settings.speed_gain <= settings.rest_cutoff / speed
+}
+
 // The filter that has taken the first `count` samples, with the center as the first reading.
 spec fn Recording.replayed(self, settings: Settings, count: Int) -> Filter {
   if not 1 <= count <= @samples.size { return Filter.new(@dimensions, settings) }
@@ -27,6 +32,12 @@ spec fn Recording.replayed_squares(self, settings: Settings, count: Int) -> F64 
   if not 1 <= count <= @samples.size { return 0.0 }
   estimate = @replayed(settings, count).estimate() else return F64.nan()
   @replayed_squares(settings, count - 1) + squares_between(estimate.position, @center())
+}
+
+// The speed that such a filter sees at the sample with this index.
+spec fn Recording.replayed_speed(self, settings: Settings, index: Int) -> F64 {
+  estimate = @replayed(settings, index + 1).estimate() else return F64.nan()
+  method.sum_of_squares(estimate.velocity).sqrt()
 }
 
 spec fn squares_between(a: [F64], b: [F64]) -> F64 {

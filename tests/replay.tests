@@ -18,6 +18,25 @@ fn Trace.new(dimensions: Dimensions, steps: Steps, exponent: Exponent) -> Trace 
   Trace { times, readings, unit: F64(10).powi(exponent) }
 }
 
+type Count = Int where 2 <= it <= 300
+type Strays = List<(u16, u8, i8)> where 1 <= it.size <= 8
+
+// The same reading over and over, 6 to 10 ms apart. Each stray moves one coordinate of one reading.
+fn Trace.still_but_for(
+  strays: Strays,
+  dimensions: Dimensions,
+  count: Count,
+  exponent: Exponent,
+) -> Trace {
+  var readings = List.filled(count, List.filled(dimensions, 100.0))
+  for (at, axis, distance) in strays {
+    readings[Int(at) % count][Int(axis) % dimensions] = 100.0 + F64(distance)
+  }
+
+  times = List.filled_by(count, i => i * 8ms + (i % 2) * 2ms)
+  Trace { times, readings, unit: F64(10).powi(exponent) }
+}
+
 fn Trace.recording(self) -> Recording {
   var recording = Recording.new(@readings[0].size)
   for i, reading in @readings { recording.add(@times[i], reading.map(x => x * @unit)) }
@@ -54,6 +73,21 @@ fn Trace.replay(self, settings: Settings) -> (F64, F64) {
   }
 
   (@spread(positions), speeds / F64(positions.size))
+}
+
+// Returns the cutoff that such a filter used for each reading after the first. It's worked out from
+// the lag, which shows the share of the output that the reading got.
+fn Trace.cutoffs_used(self, settings: Settings) -> List<F64> {
+  var filter = Filter.new(@readings[0].size, settings), cutoffs = List<F64>()
+  var lag = filter.update(@times[0], @mean().map(x => x * @unit)).lag_seconds
+  for i in 1..@times.size {
+    seconds = (@times[i] - @times[i - 1]).float_seconds()
+    aged = lag + seconds
+    lag = filter.update(@times[i], @readings[i].map(x => x * @unit)).lag_seconds
+    cutoffs.push((aged / lag - 1.0) / (tau * seconds))
+  }
+
+  cutoffs
 }
 
 // Returns the jitter that a settled filter with this fixed lag leaves of white noise, if that's as
@@ -120,6 +154,38 @@ test "suggested settings suit the recording, in any dimension and from any base"
   is_still = rest.readings.all(reading => reading == rest.readings[0])
   expect if is_still { settings.speed_gain == 0.0 } else { rise.is_near(0.25, 1e-6) }
   expect (lag * tau * settings.rest_cutoff * (1.0 + rise)).is_near(1.0, 1e-6)
+}
+
+test "no stray reading more than doubles the cutoff, and the gain is as high as it may be" (
+  strays: Strays,
+  dimensions: Dimensions,
+  count: Count,
+  exponent: Exponent,
+  share: u8,
+  hertz: u8,
+) {
+  rest = Trace.still_but_for(strays, dimensions, count, exponent)
+  base = Settings { velocity_cutoff: F64(2).pow(F64(hertz) / 16.0 - 6.0) }
+  target = rest.spread(rest.readings) * F64(share) / 200.0 * rest.unit
+  recording = rest.recording()
+  calibration = recording.calibrate(target, base) catch :out_of_reach(least) {
+    recording.calibrate(least, base)
+  }
+
+  settings = calibration.settings
+  if rest.readings.all(reading => reading == rest.readings[0]) {
+    expect settings.speed_gain == 0.0
+    return
+  }
+
+  factors = rest.cutoffs_used(settings).map(cutoff => cutoff / settings.rest_cutoff)
+  mean = factors.sum() / F64(factors.size)
+  expect factors.all(factor => factor <= 2.0 + 1e-6)
+  expect mean <= 1.25 + 1e-6
+
+  // Any more gain would break one of those limits.
+  expect mean >= 1.25 - 1e-6 or factors.any(factor => factor >= 2.0 - 1e-6)
+  expect (calibration.rest_lag_seconds * tau * settings.rest_cutoff * mean).is_near(1.0, 1e-6)
 }
 
 test "no suggestion promises less jitter than white noise would leave, at any intervals" (
