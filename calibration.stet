@@ -9,8 +9,11 @@ const time_constants_needed = 10.0
 // interval between samples.
 const least_time_constant = 0.01
 
-// Noise looks like slow movement. The suggested gain lets it raise the cutoff by this share.
-const cutoff_rise_at_rest = 0.25
+// Noise looks like slow movement. Its mean speed may raise the cutoff by at most this share.
+const max_mean_rise = 0.25
+
+// A rare flicker is far faster than that mean, and may raise the cutoff by at most this share.
+const max_peak_rise = 1.0
 
 // Each cutoff that's tried is this share of the last, until one is steady enough.
 const cutoff_step = 0.9
@@ -132,9 +135,11 @@ pub fn Recording.calibrate(self, max_jitter: Jitter, base: Settings = Settings {
     every i in 0..@samples.size {
       at_most_doubles(result.settings, @replayed_speed(result.settings, i))
     }
+  } by {
+    no_sample_doubles(self, base, result.settings, @replay(base).speeds)
   }
 
-  claim if succeeds { suits(result.settings, @replay(base).speed) }
+  claim if succeeds { suits(result.settings, @replay(base).speeds) }
   claim if succeeds {
     result.settings.max_gap == base.max_gap
       and result.settings.velocity_cutoff == base.velocity_cutoff
@@ -145,8 +150,8 @@ pub fn Recording.calibrate(self, max_jitter: Jitter, base: Settings = Settings {
 
   seconds = @duration().float_seconds()
 
-  // The velocity comes from the readings alone, so every trial has the same resting speed.
-  rest = Rest { noise, speed: @replay(base).speed }
+  // The velocity comes from the readings alone, so every trial has the same resting speeds.
+  rest = Rest { noise, speeds: @replay(base).speeds }
 
   highest = low_pass.cutoff_for(@shortest_interval().float_seconds() * least_time_constant)
   lowest = low_pass.cutoff_for(seconds / time_constants_needed)
@@ -162,7 +167,7 @@ pub fn Recording.calibrate(self, max_jitter: Jitter, base: Settings = Settings {
     invariant best.jitter <= max_jitter or not (least <= max_jitter)
 
     // The prover can find this by itself, but takes a minute longer.
-    invariant suits(best.settings, rest.speed)
+    invariant suits(best.settings, rest.speeds)
 
     if low <= lowest { fail CalibrationError.out_of_reach(least) }
     high = low
@@ -189,8 +194,20 @@ pub fn Recording.calibrate(self, max_jitter: Jitter, base: Settings = Settings {
   best
 }
 
-// What a recording shows: its noise, and the mean speed that a filter sees in it.
-type Rest { noise: F64, speed: F64 }
+// What a recording shows: its noise, and the speeds that a filter sees in it.
+type Rest { noise: F64, speeds: Speeds }
+
+// The mean and the highest of the speeds that a settled filter sees over a recording.
+type Speeds { mean: F64, peak: F64 }
+
+// Returns the largest gain with which neither speed raises the cutoff by more than it may.
+fn Speeds.gain_for(self, cutoff: F64) -> F64 {
+  if @mean > 0.0 {
+    min(max_mean_rise * cutoff / @mean, max_peak_rise * cutoff / @peak)
+  } else {
+    0.0
+  }
+}
 
 fn Recording.has_gap(self, limit: Duration) -> Bool {
   for i in 1..@samples.size {
@@ -218,17 +235,17 @@ fn Recording.try_cutoff(self, cutoff: F64, rest: Rest, base: Settings) -> Calibr
   proved require @duration() > 0s and 1e-14 <= cutoff <= 1e8
   proved require spans_ten(@duration().float_seconds(), cutoff)
 
-  claim result.settings.rest_cutoff == cutoff and suits(result.settings, rest.speed)
+  claim result.settings.rest_cutoff == cutoff and suits(result.settings, rest.speeds)
   claim result.jitter.is_nan() or @replay(result.settings).jitter <= result.jitter
 
-  gain = if rest.speed > 0.0 { cutoff_rise_at_rest * cutoff / rest.speed } else { 0.0 }
+  gain = rest.speeds.gain_for(cutoff)
   settings = Settings {
     ..base,
     rest_cutoff: Hertz.of(cutoff) else panic("a recording's duration is positive and finite"),
     speed_gain: Gain.of(gain) else panic("a square root is either zero or far from it"),
   }
 
-  cutoff_at_rest = cutoff + gain * rest.speed
+  cutoff_at_rest = cutoff + gain * rest.speeds.mean
   lag = low_pass.time_constant(cutoff_at_rest)
 
   // A replay catches slow noise, such as a hand's tremor. It measures from a center that was fitted
@@ -267,8 +284,8 @@ fn Recording.white_noise_left(self, cutoff: F64) -> F64 {
   ((total_added + total_kept * settled) / F64(@samples.size - 1)).sqrt()
 }
 
-// A filter's jitter and its mean speed over a recording.
-type Replay { jitter: F64, speed: F64 }
+// A filter's jitter and its speeds over a recording.
+type Replay { jitter: F64, speeds: Speeds }
 
 // Runs the recording through a filter that has already settled. The center stands in for the first
 // reading, whose noise would otherwise be output unsmoothed.
@@ -279,11 +296,15 @@ fn Recording.replay(self, settings: Settings) -> Replay {
     (@replayed_squares(settings, @samples.size) / F64(@samples.size - 1)).sqrt(),
   )
 
+  claim every i in 0..@samples.size { 0.0 <= @replayed_speed(settings, i) <= result.speeds.peak }
+
   center = @center()
-  var filter = Filter.new(@dimensions, settings), squares = 0.0, speeds = 0.0
+  var filter = Filter.new(@dimensions, settings), squares = 0.0, speeds = 0.0, peak = 0.0
   for index, sample in @samples {
     invariant identical(filter, @replayed(settings, index))
     invariant identical(squares, @replayed_squares(settings, index))
+    invariant peak >= 0.0
+    invariant every i in 0..index { 0.0 <= @replayed_speed(settings, i) <= peak }
     invariant if filter.track is some(track) {
       index > 0 and track.time == @samples[index - 1].time
     }
@@ -291,16 +312,19 @@ fn Recording.replay(self, settings: Settings) -> Replay {
     reading = if index == 0 { center } else { sample.reading }
     estimate = filter.update(sample.time, reading) catch _ { panic("`add` checked every sample") }
     squares += squared_distance(estimate.position, center)
-    speeds += low_pass.speed(estimate.velocity)
+    speed = low_pass.speed(estimate.velocity)
+    speeds += speed
+    peak = max(peak, speed)
   }
 
   count = F64(@samples.size - 1)
-  Replay { jitter: (squares / count).sqrt(), speed: speeds / count }
+  Replay { jitter: (squares / count).sqrt(), speeds: Speeds { mean: speeds / count, peak } }
 }
 
 // Returns the mean of the readings. Unlike a sum that's divided at the end, a running mean is exact
 // when they're all the same, and can't be rounded out of their range.
 fn Recording.center(self) -> List<F64> {
+  claim never panics
   claim result.size == @dimensions and samples.is_in_range(result)
 
   var center = List.filled(@dimensions, 0.0)

@@ -6,9 +6,12 @@ part of steady
 // Whether `seconds` is ten of the cutoff's time constants, or more, give or take rounding.
 spec fn spans_ten(seconds: F64, cutoff: F64) -> Bool { seconds * tau * cutoff >= 10.0 - 1e-9 }
 
-// Whether the gain lets a resting `speed` raise the cutoff by a quarter.
-spec fn suits(settings: Settings, speed: F64) -> Bool {
-  settings.speed_gain == if speed > 0.0 { 0.25 * settings.rest_cutoff / speed } else { 0.0 }
+// Whether the gain is the largest with which the mean resting speed raises the cutoff by at most a
+// quarter, and the highest at most doubles it. With no movement, it's 0.
+spec fn suits(settings: Settings, speeds: Speeds) -> Bool {
+  by_mean = 0.25 * settings.rest_cutoff / speeds.mean
+  by_peak = settings.rest_cutoff / speeds.peak
+  settings.speed_gain == if speeds.mean > 0.0 { min(by_mean, by_peak) } else { 0.0 }
 }
 
 // Whether this speed adds no more than `rest_cutoff` to the cutoff, give or take rounding.

@@ -4,7 +4,7 @@
 
 pub module
 
-part calibration, calibration_terms, proofs/search
+part calibration, calibration_terms, proofs/gain, proofs/search
 
 must only panic explicitly
 

@@ -130,15 +130,15 @@ test "a pointer that's already steady enough gets next to no smoothing" {
   expect record(resting(3, 300)).calibrate(each(2.0, F64.infinity())).rest_lag_seconds < 0.00011
 }
 
-// Heavy smoothing follows a flicker out, because it's fast, and is then slow to come back.
-test "a still pointer that flickered once is steady enough, though smoothing would shake it" {
+test "a still pointer that flickered once is only smoothed for a jitter below its noise" {
   recording = record(List.filled_by(1000, i => [if i == 300 { 101.0 } else { 100.0 }, 50.0]))
   noise = recording.noise() else panic("it has samples")
   expect recording.calibrate(noise * each(1.0, 1.5, 2.0)).rest_lag_seconds < 0.00011
+  expect recording.calibrate(0.5 * noise).jitter.is_near(0.5 * noise, 1e-5 * noise)
 
   var least = 0.0
-  _ = recording.calibrate(0.5 * noise) catch :out_of_reach(jitter) { least = jitter }
-  expect 0.5 * noise < least <= noise
+  _ = recording.calibrate(0.1 * noise) catch :out_of_reach(jitter) { least = jitter }
+  expect 0.1 * noise < least <= 0.2 * noise
   expect recording.calibrate(least).jitter <= least
 }
 

@@ -62,17 +62,18 @@ fn Trace.spread(self, points: [List<F64>]) -> F64 {
   (squares / F64(@readings.size - 1)).sqrt()
 }
 
-// A filter that has settled on the mean takes the readings. Returns its jitter and its mean speed.
-fn Trace.replay(self, settings: Settings) -> (F64, F64) {
-  var filter = Filter.new(@readings[0].size, settings), positions = List<List<F64>>(), speeds = 0.0
+// A filter that has settled on the mean takes the readings. Returns its jitter and its speeds.
+fn Trace.replay(self, settings: Settings) -> (F64, List<F64>) {
+  var filter = Filter.new(@readings[0].size, settings)
+  var positions = List<List<F64>>(), speeds = List<F64>()
   _ = filter.update(@times[0], @mean().map(x => x * @unit))
   for i in 1..@times.size {
     estimate = filter.update(@times[i], @readings[i].map(x => x * @unit))
     positions.push(estimate.position.map(x => x / @unit))
-    speeds += estimate.velocity.sum(v => (v / @unit).powi(2)).sqrt()
+    speeds.push(estimate.velocity.sum(v => (v / @unit).powi(2)).sqrt())
   }
 
-  (@spread(positions), speeds / F64(positions.size))
+  (@spread(positions), speeds)
 }
 
 // Returns the cutoff that such a filter used for each reading after the first. It's worked out from
@@ -140,7 +141,7 @@ test "suggested settings suit the recording, in any dimension and from any base"
   }
 
   settings = calibration.settings
-  (jitter, speed) = rest.replay(settings)
+  (jitter, speeds) = rest.replay(settings)
   expect jitter <= target / rest.unit + 1e-9
   expect 1.0 / (tau * settings.rest_cutoff) <= rest.seconds() / 10.0 * (1.0 + 1e-12)
 
@@ -149,10 +150,13 @@ test "suggested settings suit the recording, in any dimension and from any base"
   replayed = jitter / (1.0 - 2.0 * lag / rest.seconds()).sqrt()
   expect (calibration.jitter / rest.unit).is_near(max(replayed, rest.on_white_noise(lag)), 1e-6)
 
-  // Resting noise raises the cutoff by a quarter, and the lag is that of the raised cutoff.
-  rise = settings.speed_gain * speed * rest.unit / settings.rest_cutoff
+  // The gain just reaches one of its two limits, and the lag is that of the cutoff at the mean
+  // speed.
+  rises = speeds.map(speed => settings.speed_gain * speed * rest.unit / settings.rest_cutoff)
+  rise = rises.sum() / F64(rises.size)
+  share_of_limit = max(rise / 0.25, rises.max() else panic("it has two samples"))
   is_still = rest.readings.all(reading => reading == rest.readings[0])
-  expect if is_still { settings.speed_gain == 0.0 } else { rise.is_near(0.25, 1e-6) }
+  expect if is_still { settings.speed_gain == 0.0 } else { share_of_limit.is_near(1.0, 1e-6) }
   expect (lag * tau * settings.rest_cutoff * (1.0 + rise)).is_near(1.0, 1e-6)
 }
 

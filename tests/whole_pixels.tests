@@ -1,7 +1,7 @@
 // Checks calibration on a screen that reports whole pixels, where a resting finger gives the same
 // reading over and over, with a flicker to the next pixel now and then.
 
-import steady { Filter, Recording }
+import steady { Filter, Recording, Settings }
 
 fn reading(is_flicker: Bool) -> [F64; 2] {
   [if is_flicker { 501.0 } else { 500.0 }, 300.0]
@@ -43,4 +43,35 @@ test "frequent flickers don't cost lag that isn't needed" {
   expect is_about(calibration.rest_lag_seconds, 0.02413)
   expect is_about(calibration.settings.rest_cutoff, 6.105)
   expect is_about(calibration.settings.speed_gain, 0.3744)
+}
+
+test "the mean speed decides the gain if every other sample flickers" {
+  calibration = record(i => i % 2 == 1).calibrate(0.2)
+  expect is_about(calibration.settings.rest_cutoff, 6.039)
+  expect is_about(calibration.settings.speed_gain, 0.1723)
+  expect is_about(calibration.rest_lag_seconds, 0.02108)
+}
+
+test "a flicker lowers the gain even if the pointer is already steady enough" {
+  settings = record(i => i == 150).calibrate(0.06).settings
+  expect is_about(settings.rest_cutoff, 1989.0)
+  expect is_about(settings.speed_gain, 121.5)
+}
+
+test "a flicker counts on any axis and in any unit" {
+  var recording = Recording.new(3)
+  for i in 0..300 {
+    pixels = [500.0, 300.0, if i == 150 { 201.0 } else { 200.0 }]
+    recording.add(i * 8ms, pixels.map(x => x / 4096.0))
+  }
+
+  settings = recording.calibrate(0.02 / 4096.0).settings
+  expect is_about(settings.rest_cutoff, 1.478)
+  expect is_about(settings.speed_gain, 369.6)
+}
+
+test "a flicker's speed is measured with the caller's velocity cutoff" {
+  settings = record(i => i == 150).calibrate(0.02, Settings { velocity_cutoff: 10.0 }).settings
+  expect settings.velocity_cutoff == 10.0
+  expect is_about(settings.speed_gain, settings.rest_cutoff / 41.81)
 }
