@@ -159,9 +159,8 @@ pub fn Recording.calibrate(self, max_jitter: Jitter, base: Settings = Settings {
   var best = @try_cutoff(highest, rest, base)
   if best.jitter <= max_jitter { return best }
 
-  // More smoothing isn't always steadier. It follows a glitch out, since that's fast, and is then
-  // slow to come back, and it stops averaging a batch of samples. So step down to the first cutoff
-  // that's steady enough, and only bisect that last step.
+  // More smoothing isn't always steadier. It stops averaging a batch of samples, for one. So step
+  // down to the first cutoff that's steady enough, and only bisect that last step.
   var low = highest, high = highest, least = best.jitter
   while not (best.jitter <= max_jitter) {
     invariant best.jitter <= max_jitter or not (least <= max_jitter)

@@ -142,8 +142,7 @@ test "a still pointer that flickered once is only smoothed for a jitter below it
   expect recording.calibrate(least).jitter <= least
 }
 
-// White noise, with one reading that's far out. Moderate smoothing suits this better than some
-// heavier smoothing does.
+// White noise, with one reading that's far out.
 fn glitched(count: Size, distance: F64) -> Recording {
   var readings = resting(1, count)
   readings[100][0] += distance
@@ -151,11 +150,12 @@ fn glitched(count: Size, distance: F64) -> Recording {
 }
 
 test "a glitch in the recording doesn't cost lag that isn't needed" {
-  expect glitched(1000, 70.0).calibrate(2.23).rest_lag_seconds < 0.013
+  expect glitched(1000, 70.0).calibrate(2.23).rest_lag_seconds < 0.002
 }
 
-test "a jitter that only moderate smoothing reaches isn't refused" {
-  expect glitched(300, 70.0).calibrate(3.95).jitter <= 3.95
+test "a glitch in the recording doesn't put a jitter below its noise out of reach" {
+  target = each(3.95, 1.1)
+  expect glitched(300, 70.0).calibrate(target).jitter <= target
 }
 
 test "a pointer whose samples come in batches can be steady enough too" {
