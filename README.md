@@ -25,6 +25,8 @@ A time is a Duration from any fixed moment, and so counts whole microseconds. Us
 | `estimate()` | Returns the latest of those again, or none if there isn't one. |
 | `reset()` | Forgets every sample. Call it for a new stroke, or if the device's clock was set back. |
 
+If you want whole pixels, round the position, and don't truncate it. It can rest a few last digits short of a constant reading, such as 99.99999999999986 for 100.
+
 `update` fails with `:time_did_not_advance`, `:wrong_dimensions` or `:bad_coordinate`. The last means a NaN, or a number beyond ±1e40, which is above every finite F32.
 
 | Setting | Default | What it does |
@@ -63,7 +65,11 @@ fn main() {
 ```
 `calibrate` chooses `rest_cutoff` and `speed_gain`. To choose the other settings, pass yours as a second argument. `recording.noise()` is the jitter before smoothing, and `recording.duration()` is how long you've recorded.
 
-It fails with `:too_few_samples`, with `:interrupted` if the recording has a gap longer than `max_gap`, or with `:out_of_reach(least)` if the recording is too short or unsteady to support that jitter. Then record for longer, or ask for `least`. A longer recording hardly helps if the noise is an occasional flicker, as on a screen that reports whole pixels. The suggested gain takes a flicker for movement and lets it through, so set a lower `speed_gain` by hand.
+It fails with `:too_few_samples`, with `:interrupted` if the recording has a gap longer than `max_gap`, or with `:out_of_reach(least)` if the recording is too short or unsteady to support that jitter. Then record for longer, or ask for `least`.
+
+On a screen that reports whole pixels, the noise is a rare flicker to the next pixel. The suggested gain is low enough to smooth that too: the fastest moment of the recording at most doubles the cutoff. There are two limits:
+- A recording can't tell a flicker from a stray reading, so either lowers the gain, and the pointer then lags more in fast movement.
+- A recording with few flickers doesn't show how often they come, so the jitter in use can be twice the desired one or more. A flicker in the very first sample hardly counts toward the gain, since calibration starts from the resting point in its place.
 
 The result is an estimate, and is for a filter that has settled: each stroke starts at its first reading, noise and all. On simulated white noise, evenly spaced or not, two seconds at 120 Hz gave no more than about 15% over the desired jitter in 19 runs of 20, or 25% for a jitter that few such recordings reach. A slow tremor needs a longer recording, and a short one that only just passes can give twice the jitter or more. It hasn't been tried on real devices.
 
@@ -84,7 +90,8 @@ These hold for any number of dimensions, with floating-point rounding taken into
 - `calibrate` fails with `:too_few_samples` exactly when there are fewer than two, and with `:interrupted` exactly when an interval is longer than `max_gap`.
 - The suggested settings keep your `max_gap` and `velocity_cutoff`, and their time constant at rest is at most a tenth of the recording, give or take rounding.
 - The reported jitter is never less than that of a real Filter which replays the recording with those settings, starting from the resting point. Finding the resting point is only tested. Both are measured by squaring, so distances below about 1e-150 may count as zero.
-- The suggested gain lets the resting speed, as measured with your `velocity_cutoff`, raise the cutoff by a quarter. Measuring that speed is only tested.
+- The suggested gain is the largest with which the mean resting speed raises the cutoff by at most a quarter and the highest at most doubles it, give or take rounding. It's 0 if the mean is 0. Both speeds are measured with your `velocity_cutoff`. That they're the true mean and the true highest is only tested.
+- When a real Filter replays the recording with the suggested settings, starting from the resting point, no sample raises its cutoff to more than twice `rest_cutoff`, give or take rounding.
 
 **Checked on every call:** `calibrate` only returns settings whose reported jitter is within what you asked for, and so the replay's is too.
 
