@@ -303,7 +303,6 @@ fn Recording.replay(self, settings: Settings) -> Replay {
     invariant identical(filter, @replayed(settings, index))
     invariant identical(squares, @replayed_squares(settings, index))
     invariant peak >= 0.0
-    invariant every i in 0..index { 0.0 <= @replayed_speed(settings, i) <= peak }
     invariant if filter.track is some(track) {
       index > 0 and track.time == @samples[index - 1].time
     }

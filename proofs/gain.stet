@@ -43,6 +43,8 @@ proof fn no_sample_doubles(
     at_most_doubles(settings, recording.replayed_speed(settings, i))
   } by {
     same_velocity(recording, base, settings, i + 1)
+
+    // This is why it's enough to measure the speeds once, before the gain is chosen.
     prove identical(recording.replayed_speed(base, i), recording.replayed_speed(settings, i))
     slower_is_allowed(settings, speeds, recording.replayed_speed(base, i))
   }
