@@ -1,28 +1,35 @@
 # Notes
 
 ## Open questions
-None.
+- Should a held reading be able to cause restart after restart? With `max_jump`, a gap counts from the last followed reading, and a reading that restarts the output is never far. So if samples are more than half of `max_gap` apart (slower than 8 Hz by default), a fast start is held, restarts, is held again, and so on. The position keeps up at every other sample and the lag is true, but the velocity stays zero, as it does when every interval is a gap. That's what the ticket's rules give, so rules 5 and 6 are taken to be about movement between restarts. README.md says to keep `max_gap` at two intervals or more.
 
 ## Rules that must always hold
 1. The pointer never overshoots: each smoothed coordinate lies between its previous output and the new reading.
 2. A sample whose time doesn't advance is refused, and a refused sample changes nothing.
-3. After a gap longer than the limit, the output restarts exactly at the next reading.
+3. After a gap longer than the limit, the output restarts exactly at the next reading. A gap counts from the last followed reading.
 4. A good sample is never refused, and no sample leaves a NaN or an infinity in the position, the velocity or the lag.
-5. Moving faster never gets more smoothing, and the delay in steady movement doesn't depend on the device's sample rate.
+5. Moving faster never gets a followed reading more smoothing, and the delay in steady movement doesn't depend on the device's sample rate.
 6. The velocity and the lag are honest: in steady movement they're the true velocity and the true delay.
 7. Calibration never suggests settings that miss the desired steadiness on the recording, for a filter that has settled. If it can't find any, it says so.
 8. With the suggested settings, nothing in the resting recording raises a settled filter's cutoff to more than twice `rest_cutoff`, give or take rounding.
+9. A held reading leaves no trace. Each followed reading gets exactly the position, velocity and lag that a filter without `max_jump` gives when it's fed only the followed readings.
+10. The pointer never freezes: two accepted samples in a row are never both held.
+11. Without `max_jump`, no reading is far, held or wild.
 
 ## Other rules
 - A sample that's wrong in several ways is refused for its time first, then its size, then its coordinates.
 - A time from the far future is a long gap, so it's accepted, and the true times after it are refused until `reset`.
-- A gap counts from the last accepted sample.
+- A reading is far if its distance from the last followed reading is more than `max_jump` + 2 × speed × seconds, with the latest estimate's speed and the seconds since that reading, counting every axis. A reading that restarts the output is never far.
+- A far reading is held, unless the accepted reading just before it was far too, whether that one was held or followed. Each reading is judged once, by the `max_jump` that was set when it came.
+- A held reading leaves the position and the velocity as they were, and adds the time that has passed to the lag. It's accepted, so the next sample must have a later time. Refusals come first.
+- A recorded reading is wild if it's more than `max_jump` from the median point, which is each axis's median, or the mean of the middle two. Calibration's resting point and noise leave out the wild readings, but `noise()` counts them.
+- Calibration keeps the caller's `max_jump`. It fails with `:too_many_wild` if more than a tenth of the readings are wild, which ranks after `:too_few_samples` and `:interrupted`, and before `:out_of_reach`. `:interrupted` goes by the intervals between all the samples, wild or not.
 - All axes share one cutoff, which comes from the length of the velocity.
-- A settled filter is one that's given the recording's mean in place of its first reading. The resting speeds are those that it sees at the other samples, with the caller's `velocity_cutoff`, counting every axis. A new filter that's given the recording itself can show two or three times the desired jitter, if that's near the least on offer.
-- Noise below about 1e-150 may count as zero, and calibration then reports no jitter and suggests no smoothing.
+- The resting point is the mean of the readings that aren't wild. A settled filter has the caller's `max_jump`, and is given the whole recording, with the resting point in place of the first reading. The resting speeds are those that it sees at the other samples, with the caller's `velocity_cutoff`, counting every axis. Its held samples count toward those and the jitter like any other. A new filter that's given the recording itself can show two or three times the desired jitter, if that's near the least on offer.
+- Noise below about 1e-150 may count as zero, and calibration then reports no jitter and suggests no smoothing. So may a distance or a speed that small, in judging what's far or wild.
 - Calibration never suggests a time constant longer than a tenth of the recording.
-- Calibration never promises less jitter than white noise of the recording's size would leave at its intervals, even if the recording did better.
+- Calibration never promises less jitter than white noise would leave at the recording's intervals, if it were as large as the noise of the readings that aren't wild, even if the recording did better.
 - The suggested gain is the largest with which the mean resting speed raises the cutoff by at most a quarter, and the highest at most doubles it. So the mean alone decides, unless the highest is more than four times the mean. The gain is 0 if the recording shows no movement at all. That goes for every suggestion, and for the settings behind `least`.
 - The lag at rest and the allowance for white noise come from the cutoff at the mean resting speed.
-- A pointer that's already steady enough gets next to no smoothing: a lag of at most about a hundredth of its shortest sample interval. That's so whenever the desired jitter is 2% or more above the recording's noise.
+- A pointer that's already steady enough gets next to no smoothing: a lag of at most about a hundredth of its shortest sample interval. That's so whenever the desired jitter is 2% or more above the recording's noise, and nothing is wild or held.
 - Calibration suggests the least smoothing that's steady enough, even where more smoothing would be less steady. It tries cutoffs 10% apart, so it can pass over one that's steady enough by less than about 1%. The `least` in `:out_of_reach` is the best of those that it tried.
