@@ -332,13 +332,3 @@ fn Recording.center(self) -> List<F64> {
 
   center
 }
-
-fn squared_distance(a: [F64], b: [F64]) -> F64 {
-  require a.size == b.size
-
-  claim identical(result, squares_between(a, b))
-
-  var total = 0.0
-  for axis, x in a { total += (x - b[axis]) * (x - b[axis]) }
-  total
-}

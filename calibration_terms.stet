@@ -34,19 +34,13 @@ spec fn Recording.replayed(self, settings: Settings, count: Int) -> Filter {
 spec fn Recording.replayed_squares(self, settings: Settings, count: Int) -> F64 {
   if not 1 <= count <= @samples.size { return 0.0 }
   estimate = @replayed(settings, count).estimate() else return F64.nan()
-  @replayed_squares(settings, count - 1) + squares_between(estimate.position, @center())
+  @replayed_squares(settings, count - 1) + method.squares_between(estimate.position, @center())
 }
 
 // The speed that such a filter sees at the sample with this index.
 spec fn Recording.replayed_speed(self, settings: Settings, index: Int) -> F64 {
   estimate = @replayed(settings, index + 1).estimate() else return F64.nan()
   method.sum_of_squares(estimate.velocity).sqrt()
-}
-
-spec fn squares_between(a: [F64], b: [F64]) -> F64 {
-  if a.size == 0 or a.size != b.size { return 0.0 }
-  last = a.size - 1
-  squares_between(a[..last], b[..last]) + (a[last] - b[last]) * (a[last] - b[last])
 }
 
 // A claim can't make a call that edits, so this makes it on a copy.

@@ -74,6 +74,16 @@ pub fn speed(velocity: [F64]) -> F64 {
   squares.sqrt()
 }
 
+pub fn squared_distance(a: [F64], b: [F64]) -> F64 {
+  require a.size == b.size
+
+  claim identical(result, method.squares_between(a, b))
+
+  var total = 0.0
+  for axis, x in a { total += (x - b[axis]) * (x - b[axis]) }
+  total
+}
+
 // Moves from `previous` toward `next` by the share `weight`.
 fn blend(previous: F64, next: F64, weight: F64) -> F64 {
   proved require previous.abs() <= 1e50 and next.abs() <= 1e50 and 0.0 <= weight <= 1.0

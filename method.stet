@@ -16,6 +16,12 @@ pub spec fn sum_of_squares(vector: [F64]) -> F64 {
   sum_of_squares(vector[..vector.size - 1]) + last * last
 }
 
+pub spec fn squares_between(a: [F64], b: [F64]) -> F64 {
+  if a.size == 0 or a.size != b.size { return 0.0 }
+  last = a.size - 1
+  squares_between(a[..last], b[..last]) + (a[last] - b[last]) * (a[last] - b[last])
+}
+
 // The cutoff for a pointer that's moving at `speed`.
 pub spec fn cutoff(rest_cutoff: F64, gain: F64, speed: F64) -> F64 {
   if gain == 0.0 { rest_cutoff } else { rest_cutoff + gain * speed }

@@ -9,7 +9,7 @@ part calibration, calibration_terms, proofs/gain, proofs/search
 must only panic explicitly
 
 import math { tau }
-import ./low_pass { is_between }
+import ./low_pass { is_between, squared_distance }
 import ./method
 import ./samples
 
