@@ -9,11 +9,26 @@ import ./steady { Estimate, Filter, Settings }
 
 pub data Sample { time: Duration, reading: List<F64> }
 
-// Returns the estimates for two samples in a row. The filter may have had any others before them.
-fn two_updates(filter: Filter, first: Sample, second: Sample) -> (Estimate, Estimate) {
+// The samples weren't followed and held in the order that a law is about.
+type OtherOrder {}
+
+// Returns the estimates for two readings that are followed one after the other, with or without a
+// held one between them. The filter may have had any others before them.
+fn two_followed(
+  filter: Filter,
+  first: Sample,
+  held: Sample?,
+  second: Sample,
+) -> (Estimate, Estimate) {
   var running = copy filter
   before = running.update(first.time, first.reading)
-  (before, running.update(second.time, second.reading))
+  if held is some(sample) and not running.update(sample.time, sample.reading).is_held {
+    fail OtherOrder {}
+  }
+
+  after = running.update(second.time, second.reading)
+  if before.is_held or after.is_held { fail OtherOrder {} }
+  (before, after)
 }
 
 spec fn seconds_between(first: Sample, second: Sample) -> F64 {
@@ -41,11 +56,19 @@ spec fn is_within(from: F64, to: F64, size: F64) -> Bool {
 // The share of the way to a reading that a first-order low-pass filter has left after one sample.
 spec fn share_left(seconds: F64, hertz: F64) -> F64 { 1.0 / (1.0 + tau * hertz * seconds) }
 
-// The pointer never sticks. It gets at least as near to the reading as the rest cutoff takes it.
-pub proof fn never_sticks(filter: Filter, first: Sample, second: Sample, axis: Size, size: F64) {
+// The pointer never sticks. It gets at least as near to a followed reading as the rest cutoff takes
+// it.
+pub proof fn never_sticks(
+  filter: Filter,
+  first: Sample,
+  held: Sample?,
+  second: Sample,
+  axis: Size,
+  size: F64,
+) {
   require axis < filter.dimensions, is_moderate(filter.settings.rest_cutoff)
 
-  claim if two_updates(filter, first, second) returns (before, after) {
+  claim if two_followed(filter, first, held, second) returns (before, after) {
     from = before.position[axis]
     to = second.reading[axis]
     left = share_left(seconds_between(first, second), filter.settings.rest_cutoff)
@@ -54,7 +77,7 @@ pub proof fn never_sticks(filter: Filter, first: Sample, second: Sample, axis: S
     }
   }
 
-  if two_updates(filter, first, second) returns (before, after) {
+  if two_followed(filter, first, held, second) returns (before, after) {
     from = before.position[axis]
     to = second.reading[axis]
     seconds = seconds_between(first, second)
@@ -74,12 +97,19 @@ pub proof fn never_sticks(filter: Filter, first: Sample, second: Sample, axis: S
   }
 }
 
-// Jitter never gets straight through. Within the gap limit, the output stays behind the reading by
-// the share that its cutoff leaves.
-pub proof fn smooths(filter: Filter, first: Sample, second: Sample, axis: Size, size: F64) {
+// Jitter never gets straight through. Within the gap limit, the output stays behind a followed
+// reading by the share that its cutoff leaves.
+pub proof fn smooths(
+  filter: Filter,
+  first: Sample,
+  held: Sample?,
+  second: Sample,
+  axis: Size,
+  size: F64,
+) {
   require axis < filter.dimensions, is_in_time(filter, first, second)
 
-  claim if two_updates(filter, first, second) returns (before, after) {
+  claim if two_followed(filter, first, held, second) returns (before, after) {
     from = before.position[axis]
     to = second.reading[axis]
     left = share_left(seconds_between(first, second), cutoff(filter, after))
@@ -88,7 +118,7 @@ pub proof fn smooths(filter: Filter, first: Sample, second: Sample, axis: Size, 
     }
   }
 
-  if two_updates(filter, first, second) returns (before, after) {
+  if two_followed(filter, first, held, second) returns (before, after) {
     from = before.position[axis]
     to = second.reading[axis]
     if is_within(from, to, size) and is_moderate(cutoff(filter, after)) {

@@ -25,6 +25,7 @@ pub type Refusal = samples.Refusal
 pub type Hertz = F64 where it > 0.0 and it.is_finite()
 pub type Gain = F64 where it >= 0.0 and it.is_finite()
 pub type Gap = Duration where it > 0s
+pub type Distance = F64 where it > 0.0 and it.is_finite()
 
 // The defaults suit positions in pixels.
 pub data Settings {
@@ -35,8 +36,13 @@ pub data Settings {
   speed_gain: Gain = 0.02,
   // The cutoff for the velocity. A higher one notices starts and stops sooner, and is noisier.
   velocity_cutoff: Hertz = 3.0,
-  // After a longer gap than this between samples, the output restarts at the new reading.
+  // After a longer gap than this since the last followed reading, the output restarts at the new
+  // one.
   max_gap: Gap = 250ms,
+  // How far a reading may be from the last followed one, beyond what the pointer's speed explains.
+  // One that's further is held, unless the one before it was too far as well. None follows them
+  // all.
+  max_jump: Distance? = none,
 }
 
 fn Settings.cutoff_at(self, speed: F64) -> F64 {
@@ -55,6 +61,8 @@ pub data Estimate {
   // The average age of the readings that make up the position, each counted by its share. In
   // steady movement, that's exactly how long ago the pointer was there. It's zero at a restart.
   lag_seconds: F64,
+  // Whether the reading was ignored because of `max_jump`, so that only the lag has changed.
+  is_held: Bool = false,
 }
 
 pub type Filter {
@@ -62,11 +70,20 @@ pub type Filter {
   pub settings: Settings,
   pub readonly dimensions: Dimensions,
   track: Track?,
+  latest: Verdict,
 }
   claim if @track is some(track) { track.reading.size == @dimensions }
+  claim if @latest is :held(time) { @track is some(track) and track.time < time }
 
-// What a filter remembers once it has accepted a sample.
+// What a filter made of an accepted sample.
+type Verdict =
+  | near            // It wasn't far, so it was followed. A filter with no samples says this too.
+  | held(Duration)  // It was far. Only its time is kept.
+  | far_again       // It was far, and so was the one before, so it was followed.
+
+// The last reading that was followed, and the estimate that it gave.
 type Track { time: Duration, reading: List<F64>, estimate: Estimate }
+  claim not @estimate.is_held
   claim @estimate.position.size == @reading.size and @estimate.velocity.size == @reading.size
   claim samples.is_in_range(@reading) and samples.is_in_range(@estimate.position)
   claim low_pass.is_bounded(@estimate.velocity)
@@ -75,20 +92,24 @@ type Track { time: Duration, reading: List<F64>, estimate: Estimate }
 
 pub fn Filter.new(dimensions: Dimensions, settings: Settings = Settings {}) -> Filter {
   claim result.dimensions == dimensions and identical(result.settings, settings)
-  claim result.track is none and result.estimate() is none
+  claim result.track is none and result.latest is :near and result.estimate() is none
 
-  Filter { settings, dimensions, track: none }
+  Filter { settings, dimensions, track: none, latest: :near }
 }
 
 // Takes the next sample, and returns the new estimate. `time` is when the device took the reading,
-// counted from any fixed moment. A sample that's refused changes nothing.
+// counted from any fixed moment. A sample that's refused changes nothing. One that's accepted is
+// followed, unless `max_jump` has it held.
 pub fn Filter.update(edit self, time: Duration, reading: [F64]) -> Estimate fails Refusal {
   spec before = old @track
-  spec advances = before is not some(last) or time > last.time
+  spec verdict = old @latest
+  spec advances = (before is not some(last) or time > last.time)
+    and (verdict is not :held(held_time) or time > held_time)
   spec restarts = before is not some(last)
     or time.micros() > last.time.micros() + (old @settings).max_gap.micros()
   spec fits = reading.size == old @dimensions
   spec is_usable = fits and samples.is_in_range(reading)
+  spec is_far = not restarts and before is some(last) and jumps(last, time, reading, old @settings)
 
   claim never panics
   claim succeeds == (advances and is_usable)
@@ -97,7 +118,24 @@ pub fn Filter.update(edit self, time: Duration, reading: [F64]) -> Estimate fail
   claim if advances and fits and not is_usable { fails :bad_coordinate }
   claim if fails { identical(self, old self) }
   claim @dimensions == old @dimensions and identical(@settings, old @settings)
+
+  claim if succeeds { result.is_held == (is_far and verdict is :near) }
   claim if succeeds {
+    @latest == if result.is_held { :held(time) } else if is_far { :far_again } else { :near }
+  }
+
+  claim if succeeds and result.is_held {
+    identical(@track, before)
+      and before is some(last)
+      and identical(result.position, last.estimate.position)
+      and identical(result.velocity, last.estimate.velocity)
+      and identical(
+        result.lag_seconds,
+        last.estimate.lag_seconds + (time - last.time).float_seconds(),
+      )
+  }
+
+  claim if succeeds and not result.is_held {
     @track is some(now)
       and now.time == time
       and identical(now.reading[..], reading)
@@ -129,19 +167,37 @@ pub fn Filter.update(edit self, time: Duration, reading: [F64]) -> Estimate fail
     every axis, x in result.position { is_between(x, last.estimate.position[axis], reading[axis]) }
   }
 
-  claim if succeeds and not restarts {
+  claim if succeeds and not restarts and not result.is_held {
     before is some(last) and follows(result, last, time, reading, @settings)
   }
 
-  samples.check(time, reading, @track?.time, @dimensions)
+  samples.check(time, reading, @latest_time(), @dimensions)
   if edit @track is some(track) and not samples.is_gap(track.time, time, @settings.max_gap) {
+    if not track.is_far(time, reading, @settings.max_jump) {
+      @latest = :near
+    } else if @latest is :near {
+      @latest = :held(time)
+      return track.held_until(time)
+    } else {
+      @latest = :far_again
+    }
+
     track.follow(time, reading, @settings)
     return track.estimate
   }
 
   track = Track.start(time, reading)
   @track = track
+  @latest = :near
   track.estimate
+}
+
+// Whether a sample that comes within the gap limit of `last` is far from it.
+spec fn jumps(last: Track, time: Duration, reading: [F64], settings: Settings) -> Bool {
+  max_jump = settings.max_jump else return false
+  speed = method.sum_of_squares(last.estimate.velocity).sqrt()
+  method.squares_between(reading, last.reading).sqrt()
+    > max_jump + 2.0 * speed * (time - last.time).float_seconds()
 }
 
 // Whether `next` is what the method makes of a sample that comes within the gap limit of `last`.
@@ -175,7 +231,15 @@ spec fn follows(
 }
 
 // Returns the result of the last successful `update`, or none if there hasn't been one.
-pub fn Filter.estimate(self) -> Estimate? { @track?.estimate }
+pub fn Filter.estimate(self) -> Estimate? {
+  track = try @track
+  if @latest is :held(time) { track.held_until(time) } else { track.estimate }
+}
+
+// Returns the time of the last sample that was accepted.
+fn Filter.latest_time(self) -> Duration? {
+  if @latest is :held(time) { time } else { @track?.time }
+}
 
 // Forgets every sample, so that the next one may have any time and is output exactly. Call it when
 // a new stroke begins, or when the device's clock has been set back.
@@ -184,6 +248,7 @@ pub fn Filter.reset(edit self) {
   claim @estimate() is none
 
   @track = none
+  @latest = :near
 }
 
 fn Track.start(time: Duration, reading: [F64]) -> Track {
@@ -196,6 +261,22 @@ fn Track.start(time: Duration, reading: [F64]) -> Track {
   }
 
   Track { time, reading, estimate }
+}
+
+fn Track.is_far(self, time: Duration, reading: [F64], max_jump: Distance?) -> Bool {
+  proved require reading.size == @reading.size
+
+  jump = max_jump else return false
+
+  // The pointer may have gone twice as far as its speed suggests.
+  reach = jump + 2.0 * low_pass.speed(@estimate.velocity) * (time - @time).float_seconds()
+  squared_distance(reading, @reading).sqrt() > reach
+}
+
+// Returns the estimate for a reading that's held at `time`. The readings in it have only aged.
+fn Track.held_until(self, time: Duration) -> Estimate {
+  lag_seconds = @estimate.lag_seconds + (time - @time).float_seconds()
+  Estimate { ..@estimate, lag_seconds, is_held: true }
 }
 
 fn Track.follow(edit self, time: Duration, reading: [F64], settings: Settings) {

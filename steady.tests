@@ -7,6 +7,7 @@ const tenth_of_a_second = Settings { rest_cutoff: 10.0 / tau, speed_gain: 0.0 }
 test "the default settings are those in the README" {
   expect Filter.new(2).settings
     == Settings { rest_cutoff: 1.0, speed_gain: 0.02, velocity_cutoff: 3.0, max_gap: 250ms }
+  expect Filter.new(2).settings.max_jump is none
 }
 
 test "a setting has to be finite and positive, though the gain may be zero" {
@@ -14,6 +15,7 @@ test "a setting has to be finite and positive, though the gain may be zero" {
   expect Hertz.of(bad) is none and Gain.of(bad) is none
   expect Hertz.of(0.0) is none and Gap.of(0s) is none and Gap.of(-1us) is none
   expect Hertz.of(5e-324) is not none and Gain.of(0.0) is not none and Gap.of(1us) is not none
+  expect Distance.of(bad) is none and Distance.of(0.0) is none and Distance.of(5e-324) is not none
 }
 
 test "the first output is the first reading" {
