@@ -142,3 +142,54 @@ test "fast movement keeps restarting unless max_gap is at least two intervals" {
   for i in 0..20 { _ = filter.update(i * 200ms, [50.0 * F64(i)]) }
   expect filter.update(4s, [1000.0]).velocity[0].is_near(velocity, 1e-6)
 }
+
+type Step = sample(u8, i8, i8) | limit(u8) | reset
+
+test "held readings leave no trace and never come two in a row, as max_jump changes" (
+  settings: Settings,
+  first_limit: u8,
+  steps: List<Step>,
+) {
+  var plain = Filter.new(2, Settings { ..settings, max_gap: 200ms, max_jump: none })
+  var filter = copy plain, time = 0s
+  filter.settings.max_jump = steady.Distance.of(F64(first_limit))
+  for step in steps {
+    match step {
+      :sample(ms, x, y) => {
+        time += (Int(ms) + 1) * 1ms
+        before = filter.estimate()
+        estimate = filter.update(time, [F64(x), F64(y)])
+        if estimate.is_held {
+          expect filter.settings.max_jump is not none
+          expect before is some(last)
+            and not last.is_held
+            and estimate.position == last.position
+            and estimate.velocity == last.velocity
+        } else {
+          expect estimate == plain.update(time, [F64(x), F64(y)])
+        }
+      }
+      :limit(pixels) => filter.settings.max_jump = steady.Distance.of(F64(pixels))
+      :reset => {
+        filter.reset()
+        plain.reset()
+      }
+    }
+  }
+}
+
+test "in steady movement the lag is the true delay, for held readings too" {
+  var filter = Filter.new(1, guarded), time = 0s
+  for i in 0..300 {
+    is_glitch = i % 10 == 9
+    x = 4000.0 * time.float_seconds()
+    estimate = filter.update(time, [if is_glitch { x + 5000.0 } else { x }])
+    delay = time.float_seconds() - estimate.position[0] / 4000.0
+    expect estimate.lag_seconds.is_near(delay, 1e-12)
+    if i >= 250 { expect estimate.velocity[0].is_near(4000.0, 1e-6) }
+
+    // The start costs two samples here. Sample 3 comes too soon to be far, so 4 begins a new row.
+    expect estimate.is_held == (is_glitch or i == 1 or i == 4)
+    time += [3ms, 20ms, 1us, 8ms][i % 4]
+  }
+}

@@ -32,26 +32,44 @@ fn model_velocity(stroke: [Sample], settings: Settings) -> List<F64> {
   }))
 }
 
-// Keeps no state, and works everything out as averages over the samples since the last restart.
-fn model(stroke: [Sample], settings: Settings) -> Estimate {
+// Keeps no state, and works everything out as averages over the samples that were followed since
+// the last restart. `now` is the time of the last sample that was accepted.
+fn model(stroke: [Sample], now: Int, settings: Settings) -> Estimate {
   cutoffs = List.filled_by(stroke.size, i => {
-    var speed = 0.0
-    for v in model_velocity(stroke[..i + 1], settings) { speed = speed.hypot(v) }
-    settings.rest_cutoff + settings.speed_gain * speed
+    settings.rest_cutoff + settings.speed_gain * length(model_velocity(stroke[..i + 1], settings))
   })
 
   weights = shares(stroke, cutoffs)
-  now = stroke[stroke.size - 1].ms
   Estimate {
     position: axes(stroke).map(axis => average(weights, i => stroke[i].position[axis])),
     velocity: model_velocity(stroke, settings),
     lag_seconds: average(weights, i => F64(now - stroke[i].ms) / 1000.0),
+    is_held: now > stroke[stroke.size - 1].ms,
   }
+}
+
+fn length(vector: [F64]) -> F64 {
+  var total = 0.0
+  for x in vector { total = total.hypot(x) }
+  total
+}
+
+// Returns how far a sample is beyond the ticket's limit, given the readings that were followed
+// since the last restart. It's far if that's positive.
+fn excess(stroke: [Sample], sample: Sample, settings: Settings) -> F64 {
+  last = stroke.last() else return -F64.infinity()
+  max_jump = settings.max_jump else return -F64.infinity()
+  distance = length(axes(stroke).map(axis => sample.position[axis] - last.position[axis]))
+  speed = length(model_velocity(stroke, settings))
+  distance - (max_jump + 2.0 * speed * F64(sample.ms - last.ms) / 1000.0)
 }
 
 type Dimensions = Int where 1 <= it <= 7
 type Step = sample(i8, [i16; 7]) | reset
 type Steps = List<Step> where it.size <= 30
+
+// No whole-pixel step is exactly this long, so rounding doesn't decide what's far.
+fn jump_limit(pixels: u16) -> steady.Distance? { steady.Distance.of(F64(pixels) + 0.123) }
 
 test "the filter agrees with averages over the whole stroke" (
   dimensions: Dimensions,
@@ -59,33 +77,40 @@ test "the filter agrees with averages over the whole stroke" (
   a: u8,
   b: u8,
   c: u8,
+  jump: u16,
 ) {
   settings = Settings {
     rest_cutoff: F64(a) / 16.0 + 0.01,
     speed_gain: F64(b) / 4096.0,
     velocity_cutoff: F64(c) / 16.0 + 0.01,
     max_gap: 100ms,
+    max_jump: if each(false, true) { jump_limit(jump) } else { none },
   }
 
-  var filter = Filter.new(dimensions, settings), stroke = List<Sample>()
+  var filter = Filter.new(dimensions, settings), stroke = List<Sample>(), now = 0, was_far = false
   for step in steps {
     :sample(interval, coordinates) = step else {
       filter.reset()
       stroke.clear()
+      now = 0
       continue
     }
 
     position = coordinates[..dimensions].map(x => F64(x))
-    sample = Sample { ms: (stroke.last()?.ms else 0) + interval, position }
+    sample = Sample { ms: now + interval, position }
     if interval <= 0 and not stroke.is_empty() {
       expect filter.update(sample.ms * 1ms, sample.position) fails :time_did_not_advance
       continue
     }
 
-    if interval > 100 { stroke.clear() }
-    stroke.push(sample)
+    now = sample.ms
+    if stroke.last() is some(last) and now - last.ms > 100 { stroke.clear() }
+    is_far = excess(stroke, sample, settings) > 0.0
+    if was_far or not is_far { stroke.push(sample) }
+    was_far = is_far
     actual = filter.update(sample.ms * 1ms, sample.position)
-    expected = model(stroke, settings)
+    expected = model(stroke, now, settings)
+    expect actual.is_held == expected.is_held and filter.estimate() == actual
     expect actual.lag_seconds.is_near(expected.lag_seconds, 1e-9)
     for axis in 0..dimensions {
       expect actual.position[axis].is_near(expected.position[axis], 1e-6)
