@@ -115,6 +115,7 @@ pub fn Recording.noise(self) -> F64? {
 // `rest_cutoff` and `speed_gain`, and takes the others from `base`.
 pub fn Recording.calibrate(self, max_jitter: Jitter, base: Settings = Settings {}) -> Calibration
     fails CalibrationError {
+  spec resting_point = @center()
   spec is_interrupted = any i in 1..@samples.size {
     @samples[i].time.micros() > @samples[i - 1].time.micros() + base.max_gap.micros()
   }
@@ -123,7 +124,7 @@ pub fn Recording.calibrate(self, max_jitter: Jitter, base: Settings = Settings {
   claim (fails :interrupted) == is_interrupted
   claim if fails :out_of_reach(least) { not (least <= max_jitter) }
   claim if succeeds {
-    @replay(result.settings).jitter <= result.jitter <= max_jitter
+    @replay(resting_point, result.settings).jitter <= result.jitter <= max_jitter
   }
 
   claim if succeeds {
@@ -133,13 +134,19 @@ pub fn Recording.calibrate(self, max_jitter: Jitter, base: Settings = Settings {
   // Nothing in the recording is taken for movement.
   claim if succeeds {
     every i in 0..@samples.size {
-      at_most_doubles(result.settings, @replayed_speed(result.settings, i))
+      at_most_doubles(result.settings, @replayed_speed(resting_point, result.settings, i))
     }
   } by {
-    no_sample_doubles(self, base, result.settings, @replay(base).speeds)
+    no_sample_doubles(
+      self,
+      resting_point,
+      base,
+      result.settings,
+      @replay(resting_point, base).speeds,
+    )
   }
 
-  claim if succeeds { suits(result.settings, @replay(base).speeds) }
+  claim if succeeds { suits(result.settings, @replay(resting_point, base).speeds) }
   claim if succeeds {
     result.settings.max_gap == base.max_gap
       and result.settings.velocity_cutoff == base.velocity_cutoff
@@ -151,7 +158,8 @@ pub fn Recording.calibrate(self, max_jitter: Jitter, base: Settings = Settings {
   seconds = @duration().float_seconds()
 
   // The velocity comes from the readings alone, so every trial has the same resting speeds.
-  rest = Rest { noise, speeds: @replay(base).speeds }
+  center = @center()
+  rest = Rest { center, noise, speeds: @replay(center, base).speeds }
 
   highest = low_pass.cutoff_for(@shortest_interval().float_seconds() * least_time_constant)
   lowest = low_pass.cutoff_for(seconds / time_constants_needed)
@@ -193,8 +201,8 @@ pub fn Recording.calibrate(self, max_jitter: Jitter, base: Settings = Settings {
   best
 }
 
-// What a recording shows: its noise, and the speeds that a filter sees in it.
-type Rest { noise: F64, speeds: Speeds }
+// What a recording shows: its resting point, its noise, and the speeds that a filter sees in it.
+type Rest { center: List<F64>, noise: F64, speeds: Speeds }
 
 // The mean and the highest of the speeds that a settled filter sees over a recording.
 type Speeds { mean: F64, peak: F64 }
@@ -233,9 +241,10 @@ fn Recording.shortest_interval(self) -> Duration {
 fn Recording.try_cutoff(self, cutoff: F64, rest: Rest, base: Settings) -> Calibration {
   proved require @duration() > 0s and 1e-14 <= cutoff <= 1e8
   proved require spans_ten(@duration().float_seconds(), cutoff)
+  proved require @is_point(rest.center)
 
   claim result.settings.rest_cutoff == cutoff and suits(result.settings, rest.speeds)
-  claim result.jitter.is_nan() or @replay(result.settings).jitter <= result.jitter
+  claim result.jitter.is_nan() or @replay(rest.center, result.settings).jitter <= result.jitter
 
   gain = rest.speeds.gain_for(cutoff)
   settings = Settings {
@@ -250,13 +259,13 @@ fn Recording.try_cutoff(self, cutoff: F64, rest: Rest, base: Settings) -> Calibr
   // A replay catches slow noise, such as a hand's tremor. It measures from a center that was fitted
   // to the same readings, which hides about this share of the squared jitter.
   hidden = 2.0 * lag / @duration().float_seconds()
-  replayed = @replay(settings).jitter / (1.0 - hidden).sqrt()
+  replayed = @replay(rest.center, settings).jitter / (1.0 - hidden).sqrt()
   prove if not hidden.is_nan() and not replayed.is_nan() {
-    @replay(settings).jitter <= replayed
+    @replay(rest.center, settings).jitter <= replayed
   } by {
     prove cutoff_at_rest >= cutoff
     little_is_hidden(cutoff, cutoff_at_rest, @duration().float_seconds())
-    correction_raises(@replay(settings).jitter, hidden)
+    correction_raises(@replay(rest.center, settings).jitter, hidden)
   }
 
   // A short replay can be steady by luck, so expect no better than on white noise of the same size.
@@ -288,20 +297,23 @@ type Replay { jitter: F64, speeds: Speeds }
 
 // Runs the recording through a filter that has already settled. The center stands in for the first
 // reading, whose noise would otherwise be output unsmoothed.
-fn Recording.replay(self, settings: Settings) -> Replay {
+fn Recording.replay(self, center: List<F64>, settings: Settings) -> Replay {
+  proved require @is_point(center)
+
   claim never panics
   claim identical(
     result.jitter,
-    (@replayed_squares(settings, @samples.size) / F64(@samples.size - 1)).sqrt(),
+    (@replayed_squares(center, settings, @samples.size) / F64(@samples.size - 1)).sqrt(),
   )
 
-  claim every i in 0..@samples.size { 0.0 <= @replayed_speed(settings, i) <= result.speeds.peak }
+  claim every i in 0..@samples.size {
+    0.0 <= @replayed_speed(center, settings, i) <= result.speeds.peak
+  }
 
-  center = @center()
   var filter = Filter.new(@dimensions, settings), squares = 0.0, speeds = 0.0, peak = 0.0
   for index, sample in @samples {
-    invariant identical(filter, @replayed(settings, index))
-    invariant identical(squares, @replayed_squares(settings, index))
+    invariant identical(filter, @replayed(center, settings, index))
+    invariant identical(squares, @replayed_squares(center, settings, index))
     invariant peak >= 0.0
     invariant if filter.track is some(track) {
       index > 0 and track.time == @samples[index - 1].time
@@ -323,7 +335,7 @@ fn Recording.replay(self, settings: Settings) -> Replay {
 // when they're all the same, and can't be rounded out of their range.
 fn Recording.center(self) -> List<F64> {
   claim never panics
-  claim result.size == @dimensions and samples.is_in_range(result)
+  claim @is_point(result)
 
   var center = List.filled(@dimensions, 0.0)
   for index, sample in @samples {

@@ -19,27 +19,32 @@ spec fn at_most_doubles(settings: Settings, speed: F64) -> Bool {
   speed == 0.0 or settings.speed_gain <= settings.rest_cutoff / speed
 }
 
+// Whether a filter with the recording's dimensions would accept this as a reading.
+spec fn Recording.is_point(self, point: [F64]) -> Bool {
+  point.size == @dimensions and samples.is_in_range(point)
+}
+
 // The filter that has taken the first `count` samples, with the center as the first reading.
-spec fn Recording.replayed(self, settings: Settings, count: Int) -> Filter {
+spec fn Recording.replayed(self, center: List<F64>, settings: Settings, count: Int) -> Filter {
   if not 1 <= count <= @samples.size { return Filter.new(@dimensions, settings) }
   sample = @samples[count - 1]
   updated(
-    @replayed(settings, count - 1),
+    @replayed(center, settings, count - 1),
     sample.time,
-    if count == 1 { @center() } else { sample.reading },
+    if count == 1 { center } else { sample.reading },
   )
 }
 
 // The sum of the squared distances from the center of that filter's outputs.
-spec fn Recording.replayed_squares(self, settings: Settings, count: Int) -> F64 {
+spec fn Recording.replayed_squares(self, center: List<F64>, settings: Settings, count: Int) -> F64 {
   if not 1 <= count <= @samples.size { return 0.0 }
-  estimate = @replayed(settings, count).estimate() else return F64.nan()
-  @replayed_squares(settings, count - 1) + method.squares_between(estimate.position, @center())
+  estimate = @replayed(center, settings, count).estimate() else return F64.nan()
+  @replayed_squares(center, settings, count - 1) + method.squares_between(estimate.position, center)
 }
 
 // The speed that such a filter sees at the sample with this index.
-spec fn Recording.replayed_speed(self, settings: Settings, index: Int) -> F64 {
-  estimate = @replayed(settings, index + 1).estimate() else return F64.nan()
+spec fn Recording.replayed_speed(self, center: List<F64>, settings: Settings, index: Int) -> F64 {
+  estimate = @replayed(center, settings, index + 1).estimate() else return F64.nan()
   method.sum_of_squares(estimate.velocity).sqrt()
 }
 

@@ -262,7 +262,8 @@ test "if an allowed cutoff is steady enough by 1%, calibration finds as little l
 ) {
   recording = glitchy_recording(seed, count, if is_batched { 4 } else { 1 }, glitches)
   noise = recording.noise() else panic("it has samples")
-  rest = Rest { noise, speeds: recording.replay(Settings {}).speeds }
+  center = recording.center()
+  rest = Rest { center, noise, speeds: recording.replay(center, Settings {}).speeds }
 
   // The time constants go from a tenth of the recording to a hundredth of its shortest interval.
   lowest = 10.0 / (tau * recording.duration().float_seconds())
