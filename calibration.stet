@@ -15,6 +15,9 @@ const max_mean_rise = 0.25
 // A rare flicker is far faster than that mean, and may raise the cutoff by at most this share.
 const max_peak_rise = 1.0
 
+// At most one reading in this many may be wild.
+const readings_per_wild = 10
+
 // Each cutoff that's tried is this share of the last, until one is steady enough.
 const cutoff_step = 0.9
 
@@ -30,11 +33,15 @@ pub data Calibration {
   jitter: F64,
   // The lag to expect at rest. It falls as the speed rises.
   rest_lag_seconds: F64,
+  // How many readings were more than `max_jump` from the median point. The resting point and the
+  // noise leave those out.
+  wild_readings: Size,
 }
 
 pub type CalibrationError =
   | too_few_samples
-  | interrupted        // The recording has a gap that would restart the filter.
+  | interrupted  // The recording has a gap that would restart the filter.
+  | too_many_wild  // Over a tenth of the readings are more than `max_jump` from the median point.
   | out_of_reach(F64)  // Holds the least jitter that `calibrate` accepts for this recording.
 
 CalibrationError is Shown {
@@ -42,6 +49,7 @@ CalibrationError is Shown {
     match self {
       :too_few_samples => "the recording needs at least two samples"
       :interrupted => "the recording has a gap that's longer than max_gap"
+      :too_many_wild => "over a tenth of the readings are more than max_jump from the median point"
       :out_of_reach(least) => "the recording is too short or unsteady for a jitter below {least}"
     }
   }
@@ -100,28 +108,29 @@ pub fn Recording.duration(self) -> Duration {
   if @samples.is_empty() { 0s } else { @samples[@samples.size - 1].time - @samples[0].time }
 }
 
-// Returns the readings' own jitter, which is their root mean square distance from the resting
-// point. It's none until there are two samples.
+// Returns the readings' own jitter, which is their root mean square distance from their mean. It
+// counts every reading, however wild, and is none until there are two.
 pub fn Recording.noise(self) -> F64? {
   if @samples.size < 2 { return none }
-  center = @center()
-  squares = @samples.sum(sample => squared_distance(sample.reading, center))
-
-  // The center was fitted to these same readings, so one of them tells us nothing about the noise.
-  (squares / F64(@samples.size - 1)).sqrt()
+  is_wild = @find_wild(none)
+  @noise_around(@center(is_wild), is_wild)
 }
 
 // Suggests settings that keep the jitter at rest within `max_jitter`, with little lag. It chooses
 // `rest_cutoff` and `speed_gain`, and takes the others from `base`.
 pub fn Recording.calibrate(self, max_jitter: Jitter, base: Settings = Settings {}) -> Calibration
     fails CalibrationError {
-  spec resting_point = @center()
+  spec resting_point = @center(@find_wild(base.max_jump))
+  spec wild_count = @wild_count(base.max_jump)
   spec is_interrupted = any i in 1..@samples.size {
     @samples[i].time.micros() > @samples[i - 1].time.micros() + base.max_gap.micros()
   }
 
   claim (fails :too_few_samples) == (@samples.size < 2)
   claim (fails :interrupted) == is_interrupted
+  claim (fails :too_many_wild)
+    == (@samples.size >= 2 and not is_interrupted and 10 * wild_count > @samples.size)
+  claim if succeeds { result.wild_readings == wild_count }
   claim if fails :out_of_reach(least) { not (least <= max_jitter) }
   claim if succeeds {
     @replay(resting_point, result.settings).jitter <= result.jitter <= max_jitter
@@ -150,16 +159,23 @@ pub fn Recording.calibrate(self, max_jitter: Jitter, base: Settings = Settings {
   claim if succeeds {
     result.settings.max_gap == base.max_gap
       and result.settings.velocity_cutoff == base.velocity_cutoff
+      and result.settings.max_jump == base.max_jump
   }
 
-  noise = @noise() else fail CalibrationError.too_few_samples
+  if @samples.size < 2 { fail CalibrationError.too_few_samples }
   if @has_gap(base.max_gap) { fail CalibrationError.interrupted }
 
-  seconds = @duration().float_seconds()
+  is_wild = @find_wild(base.max_jump)
+  wild_readings = is_wild.count(wild => wild)
+  if readings_per_wild * wild_readings > @samples.size { fail CalibrationError.too_many_wild }
 
-  // The velocity comes from the readings alone, so every trial has the same resting speeds.
-  center = @center()
-  rest = Rest { center, noise, speeds: @replay(center, base).speeds }
+  seconds = @duration().float_seconds()
+  center = @center(is_wild)
+  noise = @noise_around(center, is_wild)
+
+  // The velocity, and so what's held, doesn't depend on the settings that are chosen here. So every
+  // trial has the same resting speeds.
+  rest = Rest { center, noise, wild_readings, speeds: @replay(center, base).speeds }
 
   highest = low_pass.cutoff_for(@shortest_interval().float_seconds() * least_time_constant)
   lowest = low_pass.cutoff_for(seconds / time_constants_needed)
@@ -201,8 +217,9 @@ pub fn Recording.calibrate(self, max_jitter: Jitter, base: Settings = Settings {
   best
 }
 
-// What a recording shows: its resting point, its noise, and the speeds that a filter sees in it.
-type Rest { center: List<F64>, noise: F64, speeds: Speeds }
+// What a recording shows: its resting point and its noise, how many readings those leave out, and
+// the speeds that a filter sees in it.
+type Rest { center: List<F64>, noise: F64, wild_readings: Size, speeds: Speeds }
 
 // The mean and the highest of the speeds that a settled filter sees over a recording.
 type Speeds { mean: F64, peak: F64 }
@@ -270,7 +287,12 @@ fn Recording.try_cutoff(self, cutoff: F64, rest: Rest, base: Settings) -> Calibr
 
   // A short replay can be steady by luck, so expect no better than on white noise of the same size.
   on_white_noise = rest.noise * @white_noise_left(cutoff_at_rest)
-  Calibration { settings, jitter: max(replayed, on_white_noise), rest_lag_seconds: lag }
+  Calibration {
+    settings,
+    jitter: max(replayed, on_white_noise),
+    rest_lag_seconds: lag,
+    wild_readings: rest.wild_readings,
+  }
 }
 
 // Returns the share of white noise that gets through a settled filter with a fixed cutoff, if the
@@ -315,8 +337,8 @@ fn Recording.replay(self, center: List<F64>, settings: Settings) -> Replay {
     invariant identical(filter, @replayed(center, settings, index))
     invariant identical(squares, @replayed_squares(center, settings, index))
     invariant peak >= 0.0
-    invariant if filter.track is some(track) {
-      index > 0 and track.time == @samples[index - 1].time
+    invariant if filter.latest_time() is some(time) {
+      index > 0 and time == @samples[index - 1].time
     }
 
     reading = if index == 0 { center } else { sample.reading }
@@ -331,16 +353,56 @@ fn Recording.replay(self, center: List<F64>, settings: Settings) -> Replay {
   Replay { jitter: (squares / count).sqrt(), speeds: Speeds { mean: speeds / count, peak } }
 }
 
-// Returns the mean of the readings. Unlike a sum that's divided at the end, a running mean is exact
-// when they're all the same, and can't be rounded out of their range.
-fn Recording.center(self) -> List<F64> {
+// Returns whether each reading is more than `max_jump` from the median point.
+fn Recording.find_wild(self, max_jump: Distance?) -> List<Bool> {
+  claim result.size == @samples.size
+
+  jump = max_jump else return List.filled(@samples.size, false)
+  median = @median_point() else return []
+  @samples.map(sample => squared_distance(sample.reading, median).sqrt() > jump)
+}
+
+// Returns the median of each axis, or none if there are no readings.
+fn Recording.median_point(self) -> List<F64>? {
+  if @samples.is_empty() { return none }
+  List.filled_by(@dimensions, axis => {
+    var values = @samples.map(sample => sample.reading[axis])
+    values.sort()
+
+    // For an odd count, these two are the same one.
+    (values[(values.size - 1) / 2] + values[values.size / 2]) / 2.0
+  })
+}
+
+// Returns the mean of the readings that aren't wild. Unlike a sum that's divided at the end, a
+// running mean is exact when they're all the same, and can't be rounded out of their range.
+fn Recording.center(self, is_wild: [Bool]) -> List<F64> {
+  proved require is_wild.size == @samples.size
+
   claim never panics
   claim @is_point(result)
 
-  var center = List.filled(@dimensions, 0.0)
+  var center = List.filled(@dimensions, 0.0), count = 0
   for index, sample in @samples {
-    low_pass.smooth(edit center, sample.reading, 1.0 / F64(index + 1))
+    if is_wild[index] { continue }
+    count += 1
+    low_pass.smooth(edit center, sample.reading, 1.0 / F64(count))
   }
 
   center
+}
+
+// Returns the root mean square distance of the readings that aren't wild from their center.
+fn Recording.noise_around(self, center: [F64], is_wild: [Bool]) -> F64 {
+  proved require center.size == @dimensions and is_wild.size == @samples.size
+
+  var squares = 0.0, count = 0
+  for index, sample in @samples {
+    if is_wild[index] { continue }
+    count += 1
+    squares += squared_distance(sample.reading, center)
+  }
+
+  // The center was fitted to these same readings, so one of them tells us nothing about the noise.
+  (squares / F64(count - 1)).sqrt()
 }

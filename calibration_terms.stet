@@ -19,6 +19,13 @@ spec fn at_most_doubles(settings: Settings, speed: F64) -> Bool {
   speed == 0.0 or settings.speed_gain <= settings.rest_cutoff / speed
 }
 
+// How many readings are more than `max_jump` from the median point.
+spec fn Recording.wild_count(self, max_jump: Distance?) -> Int {
+  jump = max_jump else return 0
+  median = @median_point() else return 0
+  @samples.count(sample => method.squares_between(sample.reading, median).sqrt() > jump)
+}
+
 // Whether a filter with the recording's dimensions would accept this as a reading.
 spec fn Recording.is_point(self, point: [F64]) -> Bool {
   point.size == @dimensions and samples.is_in_range(point)

@@ -262,8 +262,13 @@ test "if an allowed cutoff is steady enough by 1%, calibration finds as little l
 ) {
   recording = glitchy_recording(seed, count, if is_batched { 4 } else { 1 }, glitches)
   noise = recording.noise() else panic("it has samples")
-  center = recording.center()
-  rest = Rest { center, noise, speeds: recording.replay(center, Settings {}).speeds }
+  center = recording.center(recording.find_wild(none))
+  rest = Rest {
+    center,
+    noise,
+    wild_readings: 0,
+    speeds: recording.replay(center, Settings {}).speeds,
+  }
 
   // The time constants go from a tenth of the recording to a hundredth of its shortest interval.
   lowest = 10.0 / (tau * recording.duration().float_seconds())

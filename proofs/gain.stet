@@ -2,7 +2,7 @@
 
 part of steady
 
-// The velocity doesn't depend on the two settings that calibration chooses.
+// Neither the velocity nor what's held depends on the two settings that calibration chooses.
 proof fn same_velocity(
   recording: Recording,
   center: List<F64>,
@@ -10,16 +10,18 @@ proof fn same_velocity(
   b: Settings,
   count: Int,
 ) {
-  require a.velocity_cutoff == b.velocity_cutoff, a.max_gap == b.max_gap
+  require a.velocity_cutoff == b.velocity_cutoff, a.max_gap == b.max_gap, a.max_jump == b.max_jump
   require 1 <= count <= recording.samples.size, recording.is_point(center)
 
   claim identical(recording.replayed(center, a, count).settings, a)
   claim identical(recording.replayed(center, b, count).settings, b)
   claim recording.replayed(center, a, count).dimensions == recording.dimensions
   claim recording.replayed(center, b, count).dimensions == recording.dimensions
+  claim recording.replayed(center, a, count).latest == recording.replayed(center, b, count).latest
+  claim recording.replayed(center, a, count).latest_time() == recording.samples[count - 1].time
   claim recording.replayed(center, a, count).track is some(first)
     and recording.replayed(center, b, count).track is some(second)
-    and first.time == second.time == recording.samples[count - 1].time
+    and first.time == second.time
     and identical(first.reading, second.reading)
     and identical(first.estimate.velocity, second.estimate.velocity)
 
@@ -41,6 +43,7 @@ proof fn no_sample_doubles(
   speeds: Speeds,
 ) {
   require settings.velocity_cutoff == base.velocity_cutoff, settings.max_gap == base.max_gap
+  require settings.max_jump == base.max_jump
   require suits(settings, speeds), recording.is_point(center)
   require every i in 0..recording.samples.size {
     0.0 <= recording.replayed_speed(center, base, i) <= speeds.peak
