@@ -2,14 +2,20 @@
 // Filter.
 
 import math { tau }
-import steady { Filter, Recording, Settings }
+import steady { Calibration, Filter, Recording, Settings }
 
 type Dimensions = Int where 1 <= it <= 5
 type Steps = List<(u16, [i8; 5])> where 2 <= it.size <= 40
 type Exponent = Int where -140 <= it <= 37
 
 // A recording's samples. Its readings are small whole numbers, which are recorded times `unit`.
-data Trace { times: List<Duration>, readings: List<List<F64>>, unit: F64 }
+// `max_jump` is on the readings' scale too.
+data Trace {
+  times: List<Duration>,
+  readings: List<List<F64>>,
+  unit: F64,
+  max_jump: F64 = F64.infinity(),
+}
 
 fn Trace.new(dimensions: Dimensions, steps: Steps, exponent: Exponent) -> Trace {
   var times = List<Duration>()
@@ -45,27 +51,46 @@ fn Trace.recording(self) -> Recording {
 
 fn Trace.seconds(self) -> F64 { (@times[@times.size - 1] - @times[0]).float_seconds() }
 
-fn Trace.mean(self) -> List<F64> {
-  List.filled_by(@readings[0].size, axis => {
-    @readings.sum(reading => reading[axis]) / F64(@readings.size)
+// Finds the median without sorting. It's midway between the least value that has half of them at or
+// below it, and the greatest that has half at or above.
+fn median(xs: [F64]) -> F64 {
+  low = xs.filter(x => 2 * xs.count(y => y <= x) >= xs.size).min() else panic("it has values")
+  high = xs.filter(x => 2 * xs.count(y => y >= x) >= xs.size).max() else panic("it has values")
+  (low + high) / 2.0
+}
+
+// Returns the readings that aren't wild.
+fn Trace.tame(self) -> List<List<F64>> {
+  if not @max_jump.is_finite() { return @readings }
+  middle =
+    List.filled_by(@readings[0].size, axis => median(@readings.map(reading => reading[axis])))
+  @readings.filter(reading => {
+    var distance = 0.0
+    for axis, x in reading { distance = distance.hypot(x - middle[axis]) }
+    distance <= @max_jump
   })
 }
 
-// Returns the root mean square distance of the points from the mean, over one fewer than the
-// samples.
+fn Trace.mean(self) -> List<F64> {
+  tame = @tame()
+  List.filled_by(tame[0].size, axis => tame.sum(reading => reading[axis]) / F64(tame.size))
+}
+
+// Returns the root mean square distance of the points from the mean, over one fewer than their
+// count.
 fn Trace.spread(self, points: [List<F64>]) -> F64 {
   var squares = 0.0
   for axis, middle in @mean() {
     squares += points.sum(point => (point[axis] - middle).powi(2))
   }
 
-  (squares / F64(@readings.size - 1)).sqrt()
+  (squares / F64(points.size - 1)).sqrt()
 }
 
 // A filter that has settled on the mean takes the readings. Returns its jitter and its speeds.
 fn Trace.replay(self, settings: Settings) -> (F64, List<F64>) {
   var filter = Filter.new(@readings[0].size, settings)
-  var positions = List<List<F64>>(), speeds = List<F64>()
+  var positions: List<List<F64>> = [@mean()], speeds = List<F64>()
   _ = filter.update(@times[0], @mean().map(x => x * @unit))
   for i in 1..@times.size {
     estimate = filter.update(@times[i], @readings[i].map(x => x * @unit))
@@ -106,7 +131,7 @@ fn Trace.on_white_noise(self, lag: F64) -> F64 {
     if step / count == laps - 1 { squares += shares.sum(share => share * share) }
   }
 
-  @spread(@readings) * (squares / F64(count)).sqrt()
+  @spread(@tame()) * (squares / F64(count)).sqrt()
 }
 
 test "the noise counts every axis" (dimensions: Dimensions, steps: Steps, exponent: Exponent) {
@@ -140,6 +165,12 @@ test "suggested settings suit the recording, in any dimension and from any base"
     recording.calibrate(least, base)
   }
 
+  expect_suits(rest, calibration, target)
+  expect (calibration.settings.speed_gain == 0.0)
+    == rest.readings.all(reading => reading == rest.readings[0])
+}
+
+fn expect_suits(rest: Trace, calibration: Calibration, target: F64) {
   settings = calibration.settings
   (jitter, speeds) = rest.replay(settings)
   expect jitter <= target / rest.unit + 1e-9
@@ -155,9 +186,51 @@ test "suggested settings suit the recording, in any dimension and from any base"
   rises = speeds.map(speed => settings.speed_gain * speed * rest.unit / settings.rest_cutoff)
   rise = rises.sum() / F64(rises.size)
   share_of_limit = max(rise / 0.25, rises.max() else panic("it has two samples"))
-  is_still = rest.readings.all(reading => reading == rest.readings[0])
+  is_still = speeds.all(speed => speed == 0.0)
   expect if is_still { settings.speed_gain == 0.0 } else { share_of_limit.is_near(1.0, 1e-6) }
   expect (lag * tau * settings.rest_cutoff * (1.0 + rise)).is_near(1.0, 1e-6)
+}
+
+type Noise = List<(u16, [i8; 5])> where 10 <= it.size <= 40
+type Glitches = List<(u8, u8, i8)> where it.size <= 4
+
+test "calibration leaves out just the wild readings, and its settings suit the whole recording" (
+  dimensions: Dimensions,
+  noise: Noise,
+  glitches: Glitches,
+  exponent: Exponent,
+  jump: u8,
+  share: u8,
+) {
+  // The unit leaves the glitches room within `max_coordinate`.
+  var rest = Trace.new(dimensions, noise, min(exponent, 35))
+  for (at, axis, distance) in glitches {
+    rest.readings[Int(at) % noise.size][Int(axis) % dimensions] += 20.0 * F64(distance)
+  }
+
+  // No distance from a median is exactly this, so rounding doesn't decide what's wild.
+  rest.max_jump = 2.0 * F64(jump) + 0.123
+
+  // A held reading can make a restart of this limit, though no interval is longer.
+  max_gap = ((noise.map(step => Int(step.0)).max() else 0) + 1) * each(1us, 2us)
+  base = Settings { max_gap, max_jump: steady.Distance.of(rest.max_jump * rest.unit) }
+
+  recording = rest.recording()
+  wild = noise.size - rest.tame().size
+  if F64(wild) > F64(noise.size) / 10.0 {
+    expect recording.calibrate(0.0, base) fails :too_many_wild
+    return
+  }
+
+  var target = rest.spread(rest.tame()) * F64(share) / 200.0 * rest.unit
+  calibration = recording.calibrate(target, base) catch :out_of_reach(least) {
+    expect least > target
+    target = least
+    recording.calibrate(least, base)
+  }
+
+  expect calibration.wild_readings == wild and calibration.settings.max_jump == base.max_jump
+  expect_suits(rest, calibration, target)
 }
 
 test "no stray reading more than doubles the cutoff, and the gain is as high as it may be" (
@@ -216,5 +289,8 @@ test "any recording that's already steady enough gets next to no smoothing" (
   rest = Trace.new(dimensions, steps, 0)
   target = rest.spread(rest.readings) * (1.02 + F64(extra) / 64.0)
   shortest = F64((steps[1..].map(step => Int(step.0)).min() else 0) + 1) / 1e6
-  expect rest.recording().calibrate(target).rest_lag_seconds <= 0.0101 * shortest
+
+  // Nothing here is wild or held by a max_jump of 600.
+  base = Settings { max_jump: if each(false, true) { 600.0 } else { none } }
+  expect rest.recording().calibrate(target, base).rest_lag_seconds <= 0.0101 * shortest
 }
