@@ -337,6 +337,7 @@ fn Recording.replay(self, center: List<F64>, settings: Settings) -> Replay {
     invariant identical(filter, @replayed(center, settings, index))
     invariant identical(squares, @replayed_squares(center, settings, index))
     invariant peak >= 0.0
+    invariant every i in 0..index { 0.0 <= @replayed_speed(center, settings, i) <= peak }
     invariant if filter.latest_time() is some(time) {
       index > 0 and time == @samples[index - 1].time
     }
@@ -345,6 +346,8 @@ fn Recording.replay(self, center: List<F64>, settings: Settings) -> Replay {
     estimate = filter.update(sample.time, reading) catch _ { panic("`add` checked every sample") }
     squares += squared_distance(estimate.position, center)
     speed = low_pass.speed(estimate.velocity)
+    prove identical(filter, @replayed(center, settings, index + 1))
+    prove identical(speed, @replayed_speed(center, settings, index))
     speeds += speed
     peak = max(peak, speed)
   }

@@ -28,7 +28,7 @@ spec fn Recording.wild_count(self, max_jump: Distance?) -> Int {
 
 // Whether a filter with the recording's dimensions would accept this as a reading.
 spec fn Recording.is_point(self, point: [F64]) -> Bool {
-  point.size == @dimensions and samples.is_in_range(point)
+  point.size == @dimensions <= Size.max_items() and samples.is_in_range(point)
 }
 
 // The filter that has taken the first `count` samples, with the center as the first reading.

@@ -4,7 +4,7 @@
 
 pub module
 
-part calibration, calibration_terms, proofs/gain, proofs/search
+part calibration, calibration_terms, proofs/gain, proofs/held, proofs/search
 
 must only panic explicitly
 
@@ -119,6 +119,7 @@ pub fn Filter.update(edit self, time: Duration, reading: [F64]) -> Estimate fail
   claim if fails { identical(self, old self) }
   claim @dimensions == old @dimensions and identical(@settings, old @settings)
 
+  claim if succeeds and @settings.max_jump is none { not result.is_held }
   claim if succeeds { result.is_held == (is_far and verdict is :near) }
   claim if succeeds {
     @latest == if result.is_held { :held(time) } else if is_far { :far_again } else { :near }
