@@ -260,32 +260,34 @@ test "if an allowed cutoff is steady enough by 1%, calibration finds as little l
   is_batched: Bool,
   glitches: Glitches,
 ) {
+  base = Settings { max_jump: if each(false, true) { 8.0 } else { none } }
   recording = glitchy_recording(seed, count, if is_batched { 4 } else { 1 }, glitches)
-  noise = recording.noise() else panic("it has samples")
-  center = recording.center(recording.find_wild(none))
+  is_wild = recording.find_wild(base.max_jump)
+  center = recording.center(is_wild)
   rest = Rest {
     center,
-    noise,
-    wild_readings: 0,
-    speeds: recording.replay(center, Settings {}).speeds,
+    noise: recording.noise_around(center, is_wild),
+    wild_readings: is_wild.count(wild => wild),
+    speeds: recording.replay(center, base).speeds,
   }
 
   // The time constants go from a tenth of the recording to a hundredth of its shortest interval.
   lowest = 10.0 / (tau * recording.duration().float_seconds())
   highest = 100.0 / (tau * recording.shortest_interval().float_seconds())
   cutoffs = List.filled_by(60, i => lowest * (highest / lowest).pow(F64(i) / 60.0))
-  trials = cutoffs.map(cutoff => recording.try_cutoff(cutoff, rest, Settings {}))
+  trials = cutoffs.map(cutoff => recording.try_cutoff(cutoff, rest, base))
 
   var least = 0.0
-  _ = recording.calibrate(0.0) catch :out_of_reach(jitter) { least = jitter }
+  _ = recording.calibrate(0.0, base) catch :out_of_reach(jitter) { least = jitter }
   expect trials.all(trial => least <= 1.01 * trial.jitter)
-  expect recording.calibrate(least) succeeds
+  expect recording.calibrate(least, base) succeeds
 
   // A search is likeliest to miss a cutoff that's steadier than its neighbors.
   for i, trial in trials {
     is_dip = trials[max(i - 1, 0)..min(i + 2, trials.size)].all(near => trial.jitter <= near.jitter)
     if is_dip or i == seed.floor_mod(trials.size) {
-      expect recording.calibrate(1.01 * trial.jitter).rest_lag_seconds <= trial.rest_lag_seconds
+      expect recording.calibrate(1.01 * trial.jitter, base).rest_lag_seconds
+        <= trial.rest_lag_seconds
     }
   }
 }
