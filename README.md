@@ -21,7 +21,7 @@ A time is a Duration from any fixed moment, and so counts whole microseconds. Us
 | Call | What it does |
 |-|-|
 | `Filter.new(dimensions, settings)` | Makes a filter. The settings are optional, and you can assign to `filter.settings` later. |
-| `update(time, reading)` | Returns the smoothed `position`, the `velocity` in units per second, and `lag_seconds`, which is the average age of the readings in that position. |
+| `update(time, reading)` | Returns the smoothed `position`, the `velocity` in units per second, `lag_seconds`, which is the average age of the readings in that position, and `is_held`, which says whether `max_jump` had the reading ignored. |
 | `estimate()` | Returns the latest of those again, or none if there isn't one. |
 | `reset()` | Forgets every sample. Call it for a new stroke, or if the device's clock was set back. |
 
@@ -34,11 +34,25 @@ If you want whole pixels, round the position, and don't truncate it. It can rest
 | `rest_cutoff` | 1 Hz | The cutoff at rest. Lower it to remove more jitter. |
 | `speed_gain` | 0.02 | The hertz that are added for each unit per second of speed. Raise it to lag less in fast movement. The default suits pixels, so calibrate or scale it for other units. |
 | `velocity_cutoff` | 3 Hz | Smooths the velocity. Raise it to notice starts and stops sooner. |
-| `max_gap` | `250ms` | After a longer gap, the output restarts at the new reading. |
+| `max_gap` | `250ms` | After a longer gap since the last followed reading, the output restarts at the new one. |
+| `max_jump` | none | Ignores a lone reading that jumps further than this. See "Ignoring a wild reading". |
 
-Cutoffs and the gap must be positive, the gain can't be negative, and all must be finite. Breaking that panics, as does asking for fewer than one dimension, or for a jitter that's negative or a NaN. So pass a number from outside through `Hertz.of`, `Gain.of`, `Gap.of`, `Dimensions.of` or `Jitter.of`, which return none instead.
+Cutoffs, the gap and the jump must be positive, the gain can't be negative, and all must be finite. Breaking that panics, as does asking for fewer than one dimension, or for a jitter that's negative or a NaN. So pass a number from outside through `Hertz.of`, `Gain.of`, `Gap.of`, `Distance.of`, `Dimensions.of` or `Jitter.of`, which return none instead. Check for that before you assign to `max_jump`, where none turns it off.
 
 The method is that of the 1€ filter (Casiez, Roussel and Vogel, 2012), except that the velocity is measured between readings, so that it's the true one. A `beta` that was tuned for that filter will usually need raising.
+
+## Ignoring a wild reading
+Some devices now and then report one reading that's far from the pointer. The filter would take that for speed, and jump after it. To stop that, set `max_jump`, in the position's units, as in `Filter.new(2, Settings { max_jump: 10.0 })`.
+
+A reading is *far* if its distance from the last followed reading is more than `max_jump` + 2 × speed × seconds, with the latest estimate's speed and the seconds since that reading. A far reading is *held*, unless the one before it was far too. The position and the velocity then stay as they were, and the lag grows by the time that has passed. Every other reading is *followed*, just as if the held ones had never come.
+
+**Choose `max_jump` well above the steps that noise makes at rest, and below the smallest glitch that you want ignored.** Six times the `noise()` of a recording without glitches is a fair floor, or two pixels on a screen that reports whole ones. Then try some quick flicks, and watch `is_held`. A start whose first step is longer than `max_jump` costs one sample, or occasionally more if the intervals are very uneven, so raise it if that comes too often.
+
+It has limits:
+- Of several wild readings in a row, only the first is held.
+- A glitch can get through in fast movement, when a reading may be further off, and at a restart, whose reading is never far.
+- A real jump doesn't show until another sample comes. If your device only reports changes, that can be a long time.
+- A held reading doesn't shorten a gap, so keep `max_gap` at two sample intervals or more. Otherwise each hold leads to a restart, and fast movement can go on showing no velocity.
 
 ## Calibrating
 Record two or three seconds while the pointer is held still, and say how much jitter you'll accept. Jitter is the root mean square distance from the resting point.
@@ -63,12 +77,14 @@ fn main() {
   Console.print("{filter.update(0ms, [1.0, 2.0]).position}")
 }
 ```
-`calibrate` chooses `rest_cutoff` and `speed_gain`. To choose the other settings, pass yours as a second argument. `recording.noise()` is the jitter before smoothing, and `recording.duration()` is how long you've recorded.
+`calibrate` chooses `rest_cutoff` and `speed_gain`. To choose the other settings, pass yours as a second argument. `recording.noise()` is the jitter before smoothing, counting every reading, and `recording.duration()` is how long you've recorded.
 
-It fails with `:too_few_samples`, with `:interrupted` if the recording has a gap longer than `max_gap`, or with `:out_of_reach(least)` if the recording is too short or unsteady to support that jitter. Then record for longer, or ask for `least`.
+It keeps your `max_jump`, and never chooses one, since a resting recording can't show how fast a hand starts. A recorded reading that's more than `max_jump` from the median point is *wild*. Calibration leaves those out of the resting point and the noise, and counts them in `wild_readings`. But it tries its settings on the whole recording, so a glitch that would get through in use still counts against them.
+
+It fails with `:too_few_samples`, with `:interrupted` if two samples in a row are more than `max_gap` apart, with `:too_many_wild` if more than a tenth of the readings are wild, or with `:out_of_reach(least)` if the recording is too short or unsteady to support that jitter. For that last one, record for longer, or ask for `least`.
 
 On a screen that reports whole pixels, the noise is a rare flicker to the next pixel. The suggested gain is low enough to smooth that too: the fastest moment of the recording at most doubles the cutoff. There are two limits:
-- A recording can't tell a flicker from a stray reading, so either lowers the gain, and the pointer then lags more in fast movement.
+- A recording can't tell a flicker from a stray reading that isn't held, so either lowers the gain, and the pointer then lags more in fast movement.
 - A recording with few flickers doesn't show how often they come, so the jitter in use can be twice the desired one or more. A flicker in the very first sample hardly counts toward the gain, since calibration starts from the resting point in its place.
 
 The result is an estimate, and is for a filter that has settled: each stroke starts at its first reading, noise and all. On simulated white noise, evenly spaced or not, two seconds at 120 Hz gave no more than about 15% over the desired jitter in 19 runs of 20, or 25% for a jitter that few such recordings reach. A slow tremor needs a longer recording, and a short one that only just passes can give twice the jitter or more. It hasn't been tried on real devices.
@@ -79,24 +95,26 @@ These hold for any number of dimensions, with floating-point rounding taken into
 **The filter**
 - Each smoothed coordinate lies between its previous output and the new reading.
 - A sample is refused exactly when its time doesn't advance, it has the wrong number of coordinates, or one of them is a NaN or out of range, and the failure names the first of those. A refused sample changes nothing.
-- At the first sample, after a reset, and after a gap longer than `max_gap`, the position is exactly the reading, and the velocity and the lag are zero.
-- At any other sample, the position, the velocity and the lag are exactly what the method's formulas give (`follows` in steady.stet, and method.stet). The speed counts every axis. In those formulas, a higher speed never gives a reading a smaller share of the output.
-- The output never sticks: it gets at least as near to the reading as a plain low-pass filter at `rest_cutoff` would. Nor does it skip its smoothing: within `max_gap`, it moves as far as such a filter would at the cutoff for its speed. These two are proved for cutoffs from 1e-9 to 1e9 Hz, to within 1e-13 of the larger coordinate, or 1e-33 if that's more (proved.stet).
+- At the first sample, after a reset, and at a sample more than `max_gap` after the last followed reading, the position is exactly the reading, the velocity and the lag are zero, and the reading isn't held.
+- Any other reading is held exactly when it's far and the accepted one before it wasn't, so none is held without `max_jump`. Distances and speeds are measured by squaring, so those below about 1e-150 may count as zero. A held reading keeps the position and the velocity exactly, and adds the time that has passed to the lag.
+- A held reading leaves no trace: each followed reading gets exactly the estimate that a filter without `max_jump` gives when it's fed only the followed readings. Two accepted samples in a row are never both held. These two hold even if the settings change between samples (proofs/held.stet).
+- At a followed reading that isn't a restart, the position, the velocity and the lag are exactly what the method's formulas give (`follows` in steady.stet, and method.stet). The speed counts every axis. In those formulas, a higher speed never gives a reading a smaller share of the output.
+- The output never sticks: it gets at least as near to a followed reading as a plain low-pass filter at `rest_cutoff` would. Nor does it skip its smoothing: within `max_gap`, it moves as far toward that reading as such a filter would at the cutoff for its speed. These two are proved for cutoffs from 1e-9 to 1e9 Hz, to within 1e-13 of the larger coordinate, or 1e-33 if that's more (proved.stet).
 - The position, the velocity and the lag are always finite, the lag is never negative, and `update` never panics.
 - `estimate()` returns the result of the last accepted sample, or none for a filter that's new or was reset.
 
 **Calibration**
 - A recording refuses samples by the same rules as a filter, and keeps each one that it accepts, unchanged and in order.
-- `calibrate` fails with `:too_few_samples` exactly when there are fewer than two, and with `:interrupted` exactly when an interval is longer than `max_gap`.
-- The suggested settings keep your `max_gap` and `velocity_cutoff`, and their time constant at rest is at most a tenth of the recording, give or take rounding.
-- The reported jitter is never less than that of a real Filter which replays the recording with those settings, starting from the resting point. Finding the resting point is only tested. Both are measured by squaring, so distances below about 1e-150 may count as zero.
-- The suggested gain is the largest with which the mean resting speed raises the cutoff by at most a quarter and the highest at most doubles it, give or take rounding. It's 0 if the mean is 0. Both speeds are measured with your `velocity_cutoff`. That they're the true mean and the true highest is only tested.
+- `calibrate` fails with `:too_few_samples` exactly when there are fewer than two, and with `:interrupted` exactly when an interval is longer than `max_gap`. Otherwise it fails with `:too_many_wild` exactly when more than a tenth of the readings are more than `max_jump` from the median point, and `wild_readings` is how many are. Finding the median point is only tested.
+- The suggested settings keep your `max_gap`, `max_jump` and `velocity_cutoff`, and their time constant at rest is at most a tenth of the recording, give or take rounding.
+- The reported jitter is never less than that of a real Filter which replays the recording with those settings, starting from the resting point. Finding the resting point, without the wild readings, is only tested. Both are measured by squaring, so distances below about 1e-150 may count as zero.
+- The suggested gain is the largest with which the mean resting speed raises the cutoff by at most a quarter and the highest at most doubles it, give or take rounding. It's 0 if the mean is 0. Both speeds are measured with your `velocity_cutoff` and `max_jump`. That they're the true mean and the true highest is only tested.
 - When a real Filter replays the recording with the suggested settings, starting from the resting point, no sample raises its cutoff to more than twice `rest_cutoff`, give or take rounding.
 
 **Checked on every call:** `calibrate` only returns settings whose reported jitter is within what you asked for, and so the replay's is too.
 
 **Only tested**
-- In steady movement, the velocity and the lag are the true ones, and the delay is the same at any sample rate. The tests compare those with exact answers, and with a separate model in up to seven dimensions.
+- In steady movement, the velocity and the lag are the true ones, and the delay is the same at any sample rate that doesn't cause restarts. The tests compare those with exact answers, and with a separate model in up to seven dimensions.
 - The defaults, and the value of the limit on coordinates.
-- `calibrate` finds the cutoff with the least lag, unless that's steady enough by less than 1%. It allows for white noise at the recording's real intervals, accepts the `least` that it offers, hardly smooths a pointer that's already steady, ends, and doesn't panic. Those, `noise()` and `rest_lag_seconds` are tested on generated recordings, most of them in up to five dimensions.
+- `calibrate` finds the cutoff with the least lag, unless that's steady enough by less than 1%. It allows for white noise at the recording's real intervals, leaves wild readings out of that noise, accepts the `least` that it offers, hardly smooths a pointer that's already steady if nothing is wild or held, ends, and doesn't panic. Those, `noise()` and `rest_lag_seconds` are tested on generated recordings, most of them in up to five dimensions.
 - How well the suggested settings do on new readings, which is tested on simulated noise.
