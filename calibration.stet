@@ -156,11 +156,7 @@ pub fn Recording.calibrate(self, max_jitter: Jitter, base: Settings = Settings {
   }
 
   claim if succeeds { suits(result.settings, @replay(resting_point, base).speeds) }
-  claim if succeeds {
-    result.settings.max_gap == base.max_gap
-      and result.settings.velocity_cutoff == base.velocity_cutoff
-      and result.settings.max_jump == base.max_jump
-  }
+  claim if succeeds { keeps_others(result.settings, base) }
 
   if @samples.size < 2 { fail CalibrationError.too_few_samples }
   if @has_gap(base.max_gap) { fail CalibrationError.interrupted }
@@ -190,7 +186,7 @@ pub fn Recording.calibrate(self, max_jitter: Jitter, base: Settings = Settings {
     invariant best.jitter <= max_jitter or not (least <= max_jitter)
 
     // The prover can find this by itself, but takes a minute longer.
-    invariant suits(best.settings, rest.speeds)
+    invariant suits(best.settings, rest.speeds) and keeps_others(best.settings, base)
 
     if low <= lowest { fail CalibrationError.out_of_reach(least) }
     high = low
@@ -202,6 +198,7 @@ pub fn Recording.calibrate(self, max_jitter: Jitter, base: Settings = Settings {
   for step in 0..search_steps {
     // Neither end goes below the lowest cutoff by more than rounding.
     invariant is_tried(low, seconds, step) and is_tried(high, seconds, step)
+    invariant keeps_others(best.settings, base)
 
     middle = (low * high).sqrt()
     proof middle_is_tried(low, high, seconds, step)
@@ -261,6 +258,7 @@ fn Recording.try_cutoff(self, cutoff: F64, rest: Rest, base: Settings) -> Calibr
   proved require @is_point(rest.center)
 
   claim result.settings.rest_cutoff == cutoff and suits(result.settings, rest.speeds)
+  claim keeps_others(result.settings, base)
   claim result.jitter.is_nan() or @replay(rest.center, result.settings).jitter <= result.jitter
 
   gain = rest.speeds.gain_for(cutoff)

@@ -14,6 +14,13 @@ spec fn suits(settings: Settings, speeds: Speeds) -> Bool {
   settings.speed_gain == if speeds.mean > 0.0 { min(by_mean, by_peak) } else { 0.0 }
 }
 
+// Whether the settings that calibration doesn't choose are the caller's.
+spec fn keeps_others(settings: Settings, base: Settings) -> Bool {
+  settings.max_gap == base.max_gap
+    and settings.velocity_cutoff == base.velocity_cutoff
+    and settings.max_jump == base.max_jump
+}
+
 // Whether this speed adds no more than `rest_cutoff` to the cutoff, give or take rounding.
 spec fn at_most_doubles(settings: Settings, speed: F64) -> Bool {
   speed == 0.0 or settings.speed_gain <= settings.rest_cutoff / speed
