@@ -1,7 +1,7 @@
 # Notes
 
 ## Open questions
-- Should a held reading be able to cause restart after restart? With `max_jump`, a gap counts from the last followed reading, and a reading that restarts the output is never far. So if samples are more than half of `max_gap` apart (slower than 8 Hz by default), a fast start is held, restarts, is held again, and so on. The position keeps up at every other sample and the lag is true, but the velocity stays zero, as it does when every interval is a gap. That's what the ticket's rules give, so rules 5 and 6 are taken to be about movement between restarts. README.md says to keep `max_gap` at two intervals or more.
+- Should `max_trail` apply to a reading that `max_jump` holds? The ticket says that the pointer never trails the reading by more than `max_trail`, but pulling it toward a held reading would follow the very glitch that rule 9 says leaves no trace. So a held reading doesn't pull, and rule 12 is about followed readings. With both settings, a fast start can trail by more for the sample that's held.
 
 ## Rules that must always hold
 1. The pointer never overshoots: each smoothed coordinate lies between its previous output and the new reading.
@@ -15,6 +15,8 @@
 9. A held reading leaves no trace. Each followed reading gets exactly the position, velocity and lag that a filter without `max_jump` gives when it's fed only the followed readings.
 10. The pointer never freezes: two accepted samples in a row are never both held.
 11. Without `max_jump`, no reading is far, held or wild.
+12. With `max_trail`, the position is never further than that from a reading that has just been followed, give or take rounding.
+13. Without `max_trail`, nothing is pulled, and every answer is exactly what smoothing alone gives.
 
 ## Other rules
 - A sample that's wrong in several ways is refused for its time first, then its size, then its coordinates.
@@ -22,14 +24,19 @@
 - A reading is far if its distance from the last followed reading is more than `max_jump` + 2 × speed × seconds, with the latest estimate's speed and the seconds since that reading, counting every axis. A reading that restarts the output is never far.
 - A far reading is held, unless the accepted reading just before it was far too, whether that one was held or followed. Each reading is judged once, by the `max_jump` that was set when it came.
 - A held reading leaves the position and the velocity as they were, and adds the time that has passed to the lag. It's accepted, so the next sample must have a later time. Refusals come first.
+- If samples are more than half of `max_gap` apart, holds and restarts may take turns, and the velocity then stays zero. So rules 5 and 6 are about movement between restarts.
+- If smoothing leaves the position more than `max_trail` from a followed reading, counting every axis, it's pulled straight toward the reading until it's that far away. The next sample is smoothed from there. A pull doesn't change the velocity, the cutoff or what's held.
+- A pull shortens the lag in the same proportion as the distance to the reading, which keeps it the true delay (rule 6).
+- A held reading never moves the position, even if `max_trail` was set or lowered just before it.
 - A recorded reading is wild if it's more than `max_jump` from the median point, which is each axis's median, or the mean of the middle two. Calibration's resting point and noise leave out the wild readings, but `noise()` counts them.
 - Calibration keeps the caller's `max_jump`. It fails with `:too_many_wild` if more than a tenth of the readings are wild, which ranks after `:too_few_samples` and `:interrupted`, and before `:out_of_reach`. `:interrupted` goes by the intervals between all the samples, wild or not.
+- Calibration keeps the caller's `max_trail`, and never chooses one. Pulls on the recording count toward the jitter, so a `max_trail` that's too near the noise gives `:out_of_reach`.
 - All axes share one cutoff, which comes from the length of the velocity.
-- The resting point is the mean of the readings that aren't wild. A settled filter has the caller's `max_jump`, and is given the whole recording, with the resting point in place of the first reading. The resting speeds are those that it sees at the other samples, with the caller's `velocity_cutoff`, counting every axis. Its held samples count toward those and the jitter like any other. A new filter that's given the recording itself can show two or three times the desired jitter, if that's near the least on offer.
-- Noise below about 1e-150 may count as zero, and calibration then reports no jitter and suggests no smoothing. So may a distance or a speed that small, in judging what's far or wild.
+- The resting point is the mean of the readings that aren't wild. A settled filter has the caller's `max_jump` and `max_trail`, and is given the whole recording, with the resting point in place of the first reading. The resting speeds are those that it sees at the other samples, with the caller's `velocity_cutoff`, counting every axis. Its held samples count toward those and the jitter like any other. A new filter that's given the recording itself can show two or three times the desired jitter, if that's near the least on offer.
+- Noise below about 1e-150 may count as zero, and calibration then reports no jitter and suggests no smoothing. So may a distance or a speed that small, in judging what's far, wild or pulled.
 - Calibration never suggests a time constant longer than a tenth of the recording.
 - Calibration never promises less jitter than white noise would leave at the recording's intervals, if it were as large as the noise of the readings that aren't wild, even if the recording did better.
 - The suggested gain is the largest with which the mean resting speed raises the cutoff by at most a quarter, and the highest at most doubles it. So the mean alone decides, unless the highest is more than four times the mean. The gain is 0 if the recording shows no movement at all. That goes for every suggestion, and for the settings behind `least`.
-- The lag at rest and the allowance for white noise come from the cutoff at the mean resting speed.
+- The lag at rest and the allowance for white noise come from the cutoff at the mean resting speed. Both are for smoothing alone, with no pulls.
 - A pointer that's already steady enough gets next to no smoothing: a lag of at most about a hundredth of its shortest sample interval. That's so whenever the desired jitter is 2% or more above the recording's noise, and nothing is wild or held.
 - Calibration suggests the least smoothing that's steady enough, even where more smoothing would be less steady. It tries cutoffs 10% apart, so it can pass over one that's steady enough by less than about 1%. The `least` in `:out_of_reach` is the best of those that it tried.
