@@ -30,6 +30,23 @@ pub fn smooth(edit position: [F64], reading: [F64], weight: F64) {
   for axis, x in reading { position[axis] = blend(position[axis], x, weight) }
 }
 
+// Moves `position` straight toward the reading, until the share `kept` of the way is left.
+//
+// This measures from the reading. Measuring from the position, as `smooth` does, could round away
+// all that's left of a very long way.
+pub fn pull(edit position: [F64], reading: [F64], kept: F64) {
+  proved require position.size == reading.size and 0.0 <= kept <= 1.0
+  proved require is_in_range(position) and is_in_range(reading)
+
+  claim every axis, x in position { is_between(x, (old position)[axis], reading[axis]) }
+  claim is_in_range(position)
+  claim every axis, x in position {
+    identical(x, method.toward(reading[axis], (old position)[axis], kept))
+  }
+
+  for axis, x in reading { position[axis] = blend(x, position[axis], kept) }
+}
+
 // Moves `velocity` toward that of a step between two readings, which took `seconds`.
 //
 // The step starts at the last reading. Starting it at the last output, as the 1€ filter does, would

@@ -11,6 +11,11 @@ pub spec fn toward(from: F64, to: F64, part: F64) -> F64 {
   (from + part * (to - from)).clamp(min(from, to), max(from, to))
 }
 
+// The same on each axis.
+pub spec fn each_toward(from: [F64], to: [F64], part: F64) -> [F64] {
+  range_list(0, min(from.size, to.size)).map(axis => toward(from[axis], to[axis], part))
+}
+
 pub spec fn sum_of_squares(vector: [F64]) -> F64 {
   last = vector.last() else return 0.0
   sum_of_squares(vector[..vector.size - 1]) + last * last

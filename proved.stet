@@ -45,6 +45,20 @@ spec fn cutoff(filter: Filter, estimate: Estimate) -> F64 {
   method.cutoff(filter.settings.rest_cutoff, filter.settings.speed_gain, speed(estimate))
 }
 
+// Whether smoothing alone would leave the position more than `max_trail` from the second reading.
+spec fn needs_pull(
+  filter: Filter,
+  first: Sample,
+  second: Sample,
+  before: Estimate,
+  after: Estimate,
+) -> Bool {
+  max_trail = filter.settings.max_trail else return false
+  share = method.share(seconds_between(first, second), cutoff(filter, after))
+  smoothed = method.each_toward(before.position, second.reading, share)
+  method.squares_between(smoothed, second.reading).sqrt() > max_trail
+}
+
 // The error bounds are for these cutoffs, whose time constants go from years to under 1 ns.
 spec fn is_moderate(hertz: F64) -> Bool { 1e-9 <= hertz <= 1e9 }
 
@@ -88,17 +102,15 @@ pub proof fn never_sticks(
     } else if is_within(from, to, size) {
       prove speed(after) >= 0.0 by { squares_are_positive(after.velocity) }
       prove filter.settings.rest_cutoff <= cutoff(filter, after)
-      prove identical(
-        after.position[axis],
-        method.toward(from, to, method.share(seconds, cutoff(filter, after))),
-      )
+      smoothed = method.toward(from, to, method.share(seconds, cutoff(filter, after)))
+      prove (to - after.position[axis]).abs() <= (to - smoothed).abs()
       gets_nearer(from, to, size, seconds, filter.settings.rest_cutoff, cutoff(filter, after))
     }
   }
 }
 
 // Jitter never gets straight through. Within the gap limit, the output stays behind a followed
-// reading by the share that its cutoff leaves.
+// reading by the share that its cutoff leaves, unless that's further than `max_trail`.
 pub proof fn smooths(
   filter: Filter,
   first: Sample,
@@ -113,7 +125,9 @@ pub proof fn smooths(
     from = before.position[axis]
     to = second.reading[axis]
     left = share_left(seconds_between(first, second), cutoff(filter, after))
-    if is_within(from, to, size) and is_moderate(cutoff(filter, after)) {
+    if is_within(from, to, size)
+        and is_moderate(cutoff(filter, after))
+        and not needs_pull(filter, first, second, before, after) {
       (to - after.position[axis] - (to - from) * left).abs() <= 1e-13 * size
     }
   }
@@ -121,7 +135,9 @@ pub proof fn smooths(
   if two_followed(filter, first, held, second) returns (before, after) {
     from = before.position[axis]
     to = second.reading[axis]
-    if is_within(from, to, size) and is_moderate(cutoff(filter, after)) {
+    if is_within(from, to, size)
+        and is_moderate(cutoff(filter, after))
+        and not needs_pull(filter, first, second, before, after) {
       seconds = seconds_between(first, second)
       prove 1e-6 <= seconds <= 1e13
       prove identical(

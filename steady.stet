@@ -43,6 +43,9 @@ pub data Settings {
   // One that's further is held, unless the one before it was too far as well. None follows them
   // all.
   max_jump: Distance? = none,
+  // How far the position may be from a reading that's followed. If smoothing leaves it further,
+  // it's pulled straight toward the reading. None never pulls it.
+  max_trail: Distance? = none,
 }
 
 fn Settings.cutoff_at(self, speed: F64) -> F64 {
@@ -213,12 +216,18 @@ spec fn follows(
   speed = method.sum_of_squares(next.velocity).sqrt()
   share = method.share(seconds, method.cutoff(settings.rest_cutoff, settings.speed_gain, speed))
   velocity_share = method.share(seconds, settings.velocity_cutoff)
+  smoothed = method.each_toward(last.estimate.position, reading, share)
+  lag_seconds = (1.0 - share) * (last.estimate.lag_seconds + seconds)
+  trail = method.squares_between(smoothed, reading).sqrt()
+  is_placed = if settings.max_trail is some(max_trail) and trail > max_trail {
+    identical(next.position[..], method.each_toward(reading, smoothed, max_trail / trail))
+      and identical(next.lag_seconds, lag_seconds * (max_trail / trail))
+  } else {
+    identical(next.position[..], smoothed) and identical(next.lag_seconds, lag_seconds)
+  }
 
   reading.size == last.reading.size == next.position.size == next.velocity.size
-    and identical(next.lag_seconds, (1.0 - share) * (last.estimate.lag_seconds + seconds))
-    and (every axis, x in next.position {
-      identical(x, method.toward(last.estimate.position[axis], reading[axis], share))
-    })
+    and is_placed
     and every axis, v in next.velocity {
       identical(
         v,
@@ -301,6 +310,22 @@ fn Track.follow(edit self, time: Duration, reading: [F64], settings: Settings) {
 
   // The old readings have aged by the interval, and the new one has no age.
   @estimate.lag_seconds = (1.0 - weight) * (@estimate.lag_seconds + seconds)
+  if settings.max_trail is some(max_trail) { @estimate.pull_within(max_trail, reading) }
   @time = time
   @reading = reading
+}
+
+// If the position is more than `max_trail` from the reading, pulls it straight in to that distance.
+fn Estimate.pull_within(edit self, max_trail: Distance, reading: [F64]) {
+  proved require reading.size == @position.size
+  proved require samples.is_in_range(reading) and samples.is_in_range(@position)
+
+  trail = squared_distance(@position, reading).sqrt()
+  if trail > max_trail {
+    kept = max_trail / trail
+    low_pass.pull(edit @position, reading, kept)
+
+    // The rest of the position is now the new reading, which has no age.
+    @lag_seconds *= kept
+  }
 }

@@ -7,7 +7,7 @@ const tenth_of_a_second = Settings { rest_cutoff: 10.0 / tau, speed_gain: 0.0 }
 test "the default settings are those in the README" {
   expect Filter.new(2).settings
     == Settings { rest_cutoff: 1.0, speed_gain: 0.02, velocity_cutoff: 3.0, max_gap: 250ms }
-  expect Filter.new(2).settings.max_jump is none
+  expect Filter.new(2).settings.max_jump is none and Filter.new(2).settings.max_trail is none
 }
 
 test "a setting has to be finite and positive, though the gain may be zero" {

@@ -1,0 +1,112 @@
+// Checks how a filter with `max_trail` pulls its position toward the reading.
+
+import steady { Estimate, Filter, Settings }
+
+const short_trail = Settings { max_trail: 2.0 }
+
+// The expected figures are right to within 0.5%, and positions to within 0.001.
+fn is_about(actual: F64, expected: F64) -> Bool { actual.is_near(expected, 0.005 * expected) }
+
+fn is_at(estimate: Estimate, position: [F64]) -> Bool {
+  for axis, x in position {
+    if not estimate.position[axis].is_near(x, 0.001) { return false }
+  }
+
+  estimate.position.size == position.size
+}
+
+// Returns a filter that has had zero on every axis at 0 ms.
+fn at_origin(settings: Settings = short_trail, dimensions: steady.Dimensions = 2) -> Filter {
+  var filter = Filter.new(dimensions, settings)
+  _ = filter.update(0ms, List.filled(dimensions, 0.0))
+  filter
+}
+
+test "the position is pulled to max_trail from the reading, and is smoothed on from there" {
+  var filter = at_origin(), plain = at_origin(Settings {})
+  first = filter.update(8ms, [30.0, 40.0])
+  expect is_at(first, [28.8, 38.4]) and filter.estimate() == first
+  expect is_about(first.velocity[0], 491.4) and is_about(first.velocity[1], 655.2)
+  second = filter.update(16ms, [30.0, 40.0])
+  expect is_at(second, [29.320, 39.094])
+
+  plain_first = plain.update(8ms, [30.0, 40.0])
+  expect is_at(plain_first, [13.988, 18.651]) and plain_first.velocity == first.velocity
+  plain_second = plain.update(16ms, [30.0, 40.0])
+  expect is_at(plain_second, [20.932, 27.909]) and plain_second.velocity == second.velocity
+}
+
+test "the position is only pulled if smoothing leaves it more than max_trail away" {
+  near = at_origin().update(8ms, [2.0, 0.0])
+  expect is_at(near, [0.154, 0.0]) and is_about(near.lag_seconds, 0.007386)
+  expect is_at(at_origin().update(8ms, [2.5, 0.0]), [0.5, 0.0])
+
+  // This reading is further than max_trail before smoothing, and exactly that far after it.
+  plain = at_origin(Settings {}).update(8ms, [2.1, 0.0])
+  expect at_origin(Settings { max_trail: 2.1 - plain.position[0] }).update(8ms, [2.1, 0.0]) == plain
+}
+
+test "the trail counts every axis" {
+  expect is_at(at_origin(dimensions: 3).update(8ms, [4.0, -4.0, 2.0]), [2.667, -2.667, 1.333])
+}
+
+test "the position is pulled back when the reading turns around, and a gap still restarts it" {
+  var filter = at_origin()
+  expect is_at(filter.update(8ms, [10.0, 0.0]), [8.0, 0.0])
+  expect is_at(filter.update(16ms, [0.0, 0.0]), [2.0, 0.0])
+  expect filter.update(267ms, [90.0, 90.0])
+    == Estimate { position: [90.0, 90.0], velocity: [0.0, 0.0], lag_seconds: 0.0 }
+}
+
+test "a change to max_trail applies from the next sample" {
+  var filter = at_origin(Settings {})
+  before = filter.update(8ms, [30.0, 40.0])
+  filter.settings.max_trail = 2.0
+  expect is_at(before, [13.988, 18.651]) and filter.estimate() == before
+  expect is_at(filter.update(16ms, [30.0, 40.0]), [28.8, 38.4])
+
+  filter.settings.max_trail = none
+  expect filter.update(24ms, [60.0, 80.0]).position[0] < 55.0
+}
+
+test "in steady movement the lag is the true delay, pulled or not, at any sample rate" {
+  rates: List<List<Duration>> = [[1ms], [33ms], [1us, 17ms, 4ms, 90ms]]
+  intervals = rates[each(0..rates.size)]
+  var filter = at_origin(), time = 0s, lag = 0.0
+  while time < 3s {
+    for interval in intervals {
+      time += interval
+      estimate = filter.update(time, [600.0, -800.0].map(v => v * time.float_seconds()))
+      lag = estimate.lag_seconds
+      expect lag.is_near(time.float_seconds() - estimate.position[0] / 600.0, 1e-12)
+    }
+  }
+
+  // It takes 2 ms to go 2 px at 1000 px/s.
+  expect lag.is_near(0.002, 1e-12)
+}
+
+// NOTES.md has a question about this.
+test "a held reading doesn't pull the position, and the next one that's followed does" {
+  var filter = at_origin(Settings { ..short_trail, max_jump: 10.0 })
+  held = filter.update(8ms, [30.0, 40.0])
+  expect held.is_held and held.position == [0.0, 0.0] and held.lag_seconds == 0.008
+
+  var after_glitch = copy filter
+  expect after_glitch.update(16ms, [1.0, 0.0]) == at_origin().update(16ms, [1.0, 0.0])
+  expect is_at(filter.update(16ms, [60.0, 80.0]), [58.8, 78.4])
+}
+
+test "a held reading keeps the position, even if max_trail has just been set" {
+  var filter = at_origin(Settings { max_jump: 10.0 })
+  before = filter.update(8ms, [6.0, 8.0])
+  filter.settings.max_trail = 2.0
+  held = filter.update(16ms, [600.0, 8.0])
+  expect held.is_held and held.position == before.position
+}
+
+test "a pull from very far away still ends at max_trail" {
+  var filter = Filter.new(2, Settings { ..short_trail, speed_gain: 0.0 })
+  _ = filter.update(0ms, [3e39, -4e39])
+  expect is_at(filter.update(8ms, [10.0, 10.0]), [11.2, 8.4])
+}
