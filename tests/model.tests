@@ -5,11 +5,11 @@ import steady { Estimate, Filter, Settings }
 
 data Sample { ms: Int, position: List<F64> }
 
-// Returns each sample's share of a low-pass filter's last output, given the cutoff at each sample.
-fn shares(stroke: [Sample], cutoffs: [F64]) -> List<F64> {
+// Returns each sample's share of a low-pass filter's last output.
+fn shares(stroke: [Sample], cutoff: F64) -> List<F64> {
   var result: List<F64> = [1.0]
   for i in 1..stroke.size {
-    turn = tau * cutoffs[i] * F64(stroke[i].ms - stroke[i - 1].ms) / 1000.0
+    turn = tau * cutoff * F64(stroke[i].ms - stroke[i - 1].ms) / 1000.0
     result = result.map(share => share / (1.0 + turn))
     result.push(turn / (1.0 + turn))
   }
@@ -24,12 +24,30 @@ fn average(shares: [F64], value: fn(Int) -> F64) -> F64 {
 fn axes(stroke: [Sample]) -> List<Int> { List.filled_by(stroke[0].position.size, axis => axis) }
 
 fn model_velocity(stroke: [Sample], settings: Settings) -> List<F64> {
-  weights = shares(stroke, stroke.map(_ => settings.velocity_cutoff))
+  weights = shares(stroke, settings.velocity_cutoff)
   axes(stroke).map(axis => average(weights, i => {
     if i == 0 { return 0.0 }
     distance = stroke[i].position[axis] - stroke[i - 1].position[axis]
     distance * 1000.0 / F64(stroke[i].ms - stroke[i - 1].ms)
   }))
+}
+
+// Returns each sample's share of the last position. Where the average is more than `max_trail` from
+// a reading, the older samples give up part of their shares to it.
+fn position_shares(stroke: [Sample], cutoffs: [F64], max_trail: F64) -> List<F64> {
+  var result: List<F64> = [1.0]
+  for i in 1..stroke.size {
+    turn = tau * cutoffs[i] * F64(stroke[i].ms - stroke[i - 1].ms) / 1000.0
+    behind = length(axes(stroke).map(axis => {
+      stroke[i].position[axis] - average(result, j => stroke[j].position[axis])
+    }))
+
+    left = min(1.0 / (1.0 + turn), max_trail / behind)
+    result = result.map(share => share * left)
+    result.push(1.0 - left)
+  }
+
+  result
 }
 
 // Keeps no state, and works everything out as averages over the samples that were followed since
@@ -39,7 +57,7 @@ fn model(stroke: [Sample], now: Int, settings: Settings) -> Estimate {
     settings.rest_cutoff + settings.speed_gain * length(model_velocity(stroke[..i + 1], settings))
   })
 
-  weights = shares(stroke, cutoffs)
+  weights = position_shares(stroke, cutoffs, settings.max_trail else F64.infinity())
   Estimate {
     position: axes(stroke).map(axis => average(weights, i => stroke[i].position[axis])),
     velocity: model_velocity(stroke, settings),
@@ -78,6 +96,7 @@ test "the filter agrees with averages over the whole stroke" (
   b: u8,
   c: u8,
   jump: u16,
+  trail: u8,
 ) {
   settings = Settings {
     rest_cutoff: F64(a) / 16.0 + 0.01,
@@ -85,6 +104,11 @@ test "the filter agrees with averages over the whole stroke" (
     velocity_cutoff: F64(c) / 16.0 + 0.01,
     max_gap: 100ms,
     max_jump: if each(false, true) { jump_limit(jump) } else { none },
+    max_trail: if each(false, true) {
+      steady.Distance.of(F64(2).pow(F64(trail) / 16.0 - 2.0))
+    } else {
+      none
+    },
   }
 
   var filter = Filter.new(dimensions, settings), stroke = List<Sample>(), now = 0, was_far = false
@@ -137,5 +161,23 @@ test "with any settings, the lag is between zero and the time since the first sa
     time += (Int(micros) + 1) * 1us
     lag = filter.update(time, [extreme.coordinate]).lag_seconds
     expect 0.0 <= lag <= time.float_seconds() * (1.0 + 1e-12)
+  }
+}
+
+test "with any settings, a followed reading is within max_trail of the position" (
+  settings: Settings,
+  steps: List<(u16, Extreme, i8, steady.Distance)>,
+) {
+  var filter = Filter.new(2, settings), time = 0s
+  for (micros, extreme, y, max_trail) in steps {
+    time += (Int(micros) + 1) * 1us
+    filter.settings.max_trail = max_trail
+    reading = [extreme.coordinate, F64(y)]
+    estimate = filter.update(time, reading)
+    if estimate.is_held { continue }
+
+    // Rounding goes by the size of the new reading, however far away the last one was.
+    trail = length([0, 1].map(axis => estimate.position[axis] - reading[axis]))
+    expect trail <= max_trail + 1e-15 * (max_trail + length(reading)) + 1e-150
   }
 }

@@ -110,3 +110,26 @@ test "a pull from very far away still ends at max_trail" {
   _ = filter.update(0ms, [3e39, -4e39])
   expect is_at(filter.update(8ms, [10.0, 10.0]), [11.2, 8.4])
 }
+
+test "a pull changes neither the velocity nor what's held, and a long trail changes nothing" (
+  settings: Settings,
+  pixels: u8,
+  steps: List<(u8, i8, i8)>,
+) {
+  base = Settings { ..settings, max_gap: 200ms, max_trail: none }
+  var plain = at_origin(base), time = 0s
+  var short = at_origin(Settings { ..base, max_trail: steady.Distance.of(F64(pixels) + 0.5) })
+
+  // No two of these readings are this far apart.
+  var long = at_origin(Settings { ..base, max_trail: 400.0 })
+  for (ms, x, y) in steps {
+    time += (Int(ms) + 1) * 1ms
+    reading = [F64(x), F64(y)]
+    expected = plain.update(time, reading)
+    expect long.update(time, reading) == expected
+
+    pulled = short.update(time, reading)
+    expect pulled.velocity == expected.velocity and pulled.is_held == expected.is_held
+    expect pulled.lag_seconds <= expected.lag_seconds
+  }
+}
