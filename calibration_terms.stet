@@ -19,6 +19,7 @@ spec fn keeps_others(settings: Settings, base: Settings) -> Bool {
   settings.max_gap == base.max_gap
     and settings.velocity_cutoff == base.velocity_cutoff
     and settings.max_jump == base.max_jump
+    and settings.max_trail == base.max_trail
 }
 
 // Whether this speed adds no more than `rest_cutoff` to the cutoff, give or take rounding.

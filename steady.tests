@@ -260,7 +260,11 @@ test "if an allowed cutoff is steady enough by 1%, calibration finds as little l
   is_batched: Bool,
   glitches: Glitches,
 ) {
-  base = Settings { max_jump: if each(false, true) { 8.0 } else { none } }
+  base = Settings {
+    max_jump: if each(false, true) { 8.0 } else { none },
+    max_trail: if each(false, true) { 2.0 } else { none },
+  }
+
   recording = glitchy_recording(seed, count, if is_batched { 4 } else { 1 }, glitches)
   is_wild = recording.find_wild(base.max_jump)
   center = recording.center(is_wild)

@@ -147,6 +147,7 @@ test "suggested settings suit the recording, in any dimension and from any base"
   share: u8,
   hertz: u8,
   slack: u16,
+  trail: u8,
 ) {
   rest = Trace.new(dimensions, steps, exponent)
   base = Settings {
@@ -154,6 +155,11 @@ test "suggested settings suit the recording, in any dimension and from any base"
     speed_gain: 5.0,
     velocity_cutoff: F64(2).pow(F64(hertz) / 16.0 - 6.0),
     max_gap: ((steps.map(step => Int(step.0)).max() else 0) + 1 + slack) * 1us,
+    max_trail: if each(false, true) {
+      steady.Distance.of((F64(trail) + 0.5) * rest.unit)
+    } else {
+      none
+    },
   }
 
   // The targets go from about the noise down to a third of it.
@@ -166,6 +172,7 @@ test "suggested settings suit the recording, in any dimension and from any base"
   }
 
   expect_suits(rest, calibration, target)
+  expect calibration.settings.max_trail == base.max_trail
   expect (calibration.settings.speed_gain == 0.0)
     == rest.readings.all(reading => reading == rest.readings[0])
 }

@@ -1,6 +1,6 @@
 // Checks how a filter with `max_trail` pulls its position toward the reading.
 
-import steady { Estimate, Filter, Settings }
+import steady { Estimate, Filter, Recording, Settings }
 
 const short_trail = Settings { max_trail: 2.0 }
 
@@ -132,4 +132,24 @@ test "a pull changes neither the velocity nor what's held, and a long trail chan
     expect pulled.velocity == expected.velocity and pulled.is_held == expected.is_held
     expect pulled.lag_seconds <= expected.lag_seconds
   }
+}
+
+// Records 300 samples, 8 ms apart, that flicker between two pixels.
+fn flickering() -> Recording {
+  var recording = Recording.new(2)
+  for i in 0..300 { recording.add(i * 8ms, [500.0 + F64(i % 2), 300.0]) }
+  recording
+}
+
+test "calibration keeps the caller's max_trail, and never chooses one" {
+  base = each(short_trail, Settings {})
+  settings = flickering().calibrate(0.2, base).settings
+  expect settings.max_trail == base.max_trail
+  expect is_about(settings.rest_cutoff, 6.039) and is_about(settings.speed_gain, 0.1723)
+}
+
+test "noise that drags the pointer about counts against the settings" {
+  // The readings are 0.5 from the resting point, so the position can't be nearer to it than 0.4.
+  expect flickering().calibrate(0.2, Settings { max_trail: 0.1 }) fails :out_of_reach(least)
+    and is_about(least, 0.4)
 }
