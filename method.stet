@@ -13,6 +13,9 @@ pub spec fn toward(from: F64, to: F64, part: F64) -> F64 {
 
 // The same on each axis.
 pub spec fn each_toward(from: [F64], to: [F64], part: F64) -> [F64] {
+  claim result.size == min(from.size, to.size)
+  claim every axis, x in result { identical(x, toward(from[axis], to[axis], part)) }
+
   range_list(0, min(from.size, to.size)).map(axis => toward(from[axis], to[axis], part))
 }
 

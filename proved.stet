@@ -4,6 +4,7 @@
 part proofs/rounding
 
 import math { tau }
+import ./low_pass { is_between }
 import ./method
 import ./steady { Estimate, Filter, Settings }
 
@@ -103,7 +104,8 @@ pub proof fn never_sticks(
       prove speed(after) >= 0.0 by { squares_are_positive(after.velocity) }
       prove filter.settings.rest_cutoff <= cutoff(filter, after)
       smoothed = method.toward(from, to, method.share(seconds, cutoff(filter, after)))
-      prove (to - after.position[axis]).abs() <= (to - smoothed).abs()
+      prove is_between(after.position[axis], smoothed, to)
+      between_is_nearer(after.position[axis], smoothed, to)
       gets_nearer(from, to, size, seconds, filter.settings.rest_cutoff, cutoff(filter, after))
     }
   }

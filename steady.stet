@@ -218,16 +218,9 @@ spec fn follows(
   velocity_share = method.share(seconds, settings.velocity_cutoff)
   smoothed = method.each_toward(last.estimate.position, reading, share)
   lag_seconds = (1.0 - share) * (last.estimate.lag_seconds + seconds)
-  trail = method.squares_between(smoothed, reading).sqrt()
-  is_placed = if settings.max_trail is some(max_trail) and trail > max_trail {
-    identical(next.position[..], method.each_toward(reading, smoothed, max_trail / trail))
-      and identical(next.lag_seconds, lag_seconds * (max_trail / trail))
-  } else {
-    identical(next.position[..], smoothed) and identical(next.lag_seconds, lag_seconds)
-  }
 
   reading.size == last.reading.size == next.position.size == next.velocity.size
-    and is_placed
+    and is_limited(next, smoothed, lag_seconds, reading, settings.max_trail)
     and every axis, v in next.velocity {
       identical(
         v,
@@ -238,6 +231,23 @@ spec fn follows(
         ),
       )
     }
+}
+
+// Whether `next` has the position and the lag that `max_trail` makes of those that smoothing left.
+spec fn is_limited(
+  next: Estimate,
+  smoothed: [F64],
+  lag_seconds: F64,
+  reading: [F64],
+  max_trail: Distance?,
+) -> Bool {
+  trail = method.squares_between(smoothed, reading).sqrt()
+  if max_trail is some(limit) and trail > limit {
+    identical(next.position[..], method.each_toward(reading, smoothed, limit / trail))
+      and identical(next.lag_seconds, lag_seconds * (limit / trail))
+  } else {
+    identical(next.position[..], smoothed) and identical(next.lag_seconds, lag_seconds)
+  }
 }
 
 // Returns the result of the last successful `update`, or none if there hasn't been one.
@@ -307,6 +317,10 @@ fn Track.follow(edit self, time: Duration, reading: [F64], settings: Settings) {
   // All the axes share one cutoff, so that a slanted line isn't bent.
   weight = low_pass.weight(seconds, settings.cutoff_at(low_pass.speed(@estimate.velocity)))
   low_pass.smooth(edit @estimate.position, reading, weight)
+  prove identical(
+    @estimate.position[..],
+    method.each_toward((old self).estimate.position, reading, weight),
+  )
 
   // The old readings have aged by the interval, and the new one has no age.
   @estimate.lag_seconds = (1.0 - weight) * (@estimate.lag_seconds + seconds)
@@ -319,6 +333,12 @@ fn Track.follow(edit self, time: Duration, reading: [F64], settings: Settings) {
 fn Estimate.pull_within(edit self, max_trail: Distance, reading: [F64]) {
   proved require reading.size == @position.size
   proved require samples.is_in_range(reading) and samples.is_in_range(@position)
+  proved require 0.0 <= @lag_seconds <= 1e30
+
+  claim is_limited(self, old @position, old @lag_seconds, reading, max_trail)
+  claim every axis, x in @position { is_between(x, (old @position)[axis], reading[axis]) }
+  claim samples.is_in_range(@position)
+  claim 0.0 <= @lag_seconds <= old @lag_seconds
 
   trail = squared_distance(@position, reading).sqrt()
   if trail > max_trail {

@@ -52,6 +52,12 @@ proof fn gets_nearer(from: F64, to: F64, size: F64, seconds: F64, low: F64, high
   leaves_at_most(from, to, size, method.share(seconds, high), share_left(seconds, low))
 }
 
+proof fn between_is_nearer(x: F64, from: F64, to: F64) {
+  require from.abs() <= 1e40, to.abs() <= 1e40, is_between(x, from, to)
+
+  claim (to - x).abs() <= (to - from).abs()
+}
+
 proof fn stays_behind(from: F64, to: F64, size: F64, seconds: F64, hertz: F64) {
   require is_within(from, to, size), 1e-6 <= seconds <= 1e13, is_moderate(hertz)
 
