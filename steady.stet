@@ -4,7 +4,7 @@
 
 pub module
 
-part calibration, calibration_terms, proofs/gain, proofs/held, proofs/search
+part calibration, calibration_terms, proofs/gain, proofs/held, proofs/search, proofs/trail
 
 must only panic explicitly
 
