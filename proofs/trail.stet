@@ -24,7 +24,6 @@ fn never_trails_further(filter: Filter, sample: Sample, max_trail: F64, size: F6
     prove low_pass.speed(after.velocity) >= 0.0
     proof following_ends_within(after, last, sample, filter.settings, max_trail, size)
   } else {
-    prove identical(after.position[..], sample.reading[..])
     proof no_distance(sample.reading)
   }
 
@@ -56,6 +55,7 @@ spec fn axis_error(max_trail: F64, size: F64) -> F64 { 1e-13 * size * (max_trail
 // What's left of a squared distance, when the share `kept` of the distance is.
 spec fn shrunk(squares: F64, kept: F64) -> F64 { kept * (kept * squares) }
 
+// Smoothing either leaves the position near enough, or is followed by a pull.
 proof fn following_ends_within(
   after: Estimate,
   last: Track,
@@ -144,21 +144,19 @@ proof fn squares_are_bounded(a: [F64], b: [F64]) {
   if a.size > 0 {
     last = a.size - 1
     squares_are_bounded(a[..last], b[..last])
-    one_more_square(method.squares_between(a[..last], b[..last]), a[last], b[last], last)
+    one_more_square(method.squares_between(a[..last], b[..last]), a[last], b[last], last, 1e41)
   }
 }
 
-proof fn one_more_square(total: F64, a: F64, b: F64, count: Int) {
-  require 0 <= count <= 1_000_000,
-    0.0 <= total <= F64(count) * 1e41,
-    a.abs() <= 1e20,
-    b.abs() <= 1e20
+proof fn one_more_square(total: F64, a: F64, b: F64, count: Int, most: F64) {
+  require 0 <= count <= 1_000_000, 1e41 <= most <= 1e42, 0.0 <= total <= F64(count) * most
+  require a.abs() <= 1e20, b.abs() <= 1e20
 
-  claim 0.0 <= total + (a - b) * (a - b) <= F64(count + 1) * 1e41
+  claim 0.0 <= total + (a - b) * (a - b) <= F64(count + 1) * most
 
-  prove 0.0 <= (a - b) * (a - b) <= 5e40
-
-  one_more_error(total, (a - b) * (a - b), 0.0, 0.0, 0.0, 1e41, count)
+  prove 0.0 <= (a - b) * (a - b) <= 0.5 * most
+  prove F64(count + 1) * most >= F64(count) * most + 0.99 * most
+  prove 0.0 <= F64(count) * most <= 2e6 * most
 }
 
 proof fn shrinks_to_limit(squares: F64, max_trail: F64) {
@@ -176,6 +174,7 @@ proof fn shrinks_to_limit(squares: F64, max_trail: F64) {
   prove kept * squares <= max_trail * trail * (1.0 + 4e-15)
 }
 
+// A pull shrinks the squared distance as it would without rounding, but for one error on each axis.
 proof fn squares_shrink(
   pulled: [F64],
   smoothed: [F64],
@@ -205,7 +204,6 @@ proof fn squares_shrink(
     offset = smoothed[last] - reading[last]
     squares_are_bounded(smoothed[..last], reading[..last])
     prove offset.abs() <= 2e20
-    prove 0.0 <= offset * offset <= 1e41
     prove identical(method.squares_between(smoothed, reading), before + offset * offset)
     parts_shrink(before, offset * offset, kept, max_trail)
     squares_shrink(pulled[..last], smoothed[..last], reading[..last], kept, max_trail, size)
@@ -232,6 +230,7 @@ proof fn parts_shrink(a: F64, b: F64, kept: F64, max_trail: F64) {
   claim shrunk(a, kept) + shrunk(b, kept) <= shrunk(a + b, kept) + 1e-14 * max_trail * max_trail
 }
 
+// The pulled coordinate takes half of its axis's error.
 proof fn axis_shrinks(from: F64, to: F64, kept: F64, max_trail: F64, size: F64) {
   spec left = method.toward(to, from, kept) - to
 
@@ -276,10 +275,7 @@ proof fn fits_in_half(square: F64, wanted: F64, ideal: F64, error: F64) {
 proof fn square_of_share(offset: F64, kept: F64) {
   require offset.abs() <= 2e20, 0.0 <= kept <= 1.0
 
-  claim (kept * offset) * (kept * offset)
-      <= shrunk(offset * offset, kept) * (1.0 + 2e-15) + 1e-50 by {
-    cases offset >= 0.0
-  }
+  claim (kept * offset) * (kept * offset) <= shrunk(offset * offset, kept) * (1.0 + 2e-15) + 1e-50
 }
 
 proof fn squares_rise(low: F64, high: F64) {
@@ -293,16 +289,13 @@ proof fn root_is_small(x: F64, max_trail: F64) {
 
   claim x.abs() <= 2.0 * max_trail
 
-  if x.abs() > 2.0 * max_trail {
-    squares_rise(2.0 * max_trail, x.abs())
-    prove x.abs() * x.abs() == x * x
-  }
+  if x.abs() > 2.0 * max_trail { squares_rise(2.0 * max_trail, x.abs()) }
 }
 
 proof fn sum_rounds(x: F64, step: F64, size: F64) {
   require 1e-15 <= size <= 1e20, x.abs() <= size, step.abs() <= 2.0 * size
 
-  claim (x + step - x).abs() <= step.abs() + 2e-15 * size by { cases step >= 0.0 }
+  claim (x + step - x).abs() <= step.abs() + 2e-15 * size
 }
 
 proof fn square_rounds(left: F64, wanted: F64, max_trail: F64, size: F64) {
@@ -312,6 +305,7 @@ proof fn square_rounds(left: F64, wanted: F64, max_trail: F64, size: F64) {
   claim left * left <= wanted * wanted + 0.2 * axis_error(max_trail, size)
 }
 
+// Adding its square to the total takes the other half.
 proof fn errors_add_up(
   total: F64,
   square: F64,
@@ -333,29 +327,6 @@ proof fn errors_add_up(
   claim 0.0 <= total + square <= shrunk(a + b, kept) + F64(count + 1) * error
 
   parts_shrink(a, b, kept, max_trail)
-  error_is_enough(max_trail, size)
-  one_more_error(total, square, shrunk(a, kept), shrunk(b, kept), shrunk(a + b, kept), error, count)
-}
-
-proof fn one_more_error(
-  total: F64,
-  square: F64,
-  a: F64,
-  b: F64,
-  both: F64,
-  error: F64,
-  count: Int,
-) {
-  require 1e-45 <= error <= 1e41, 0 <= count <= 1_000_000
-  require 0.0 <= a <= 3e13 * error, 0.0 <= b <= 3e13 * error, 0.0 <= both <= 3e13 * error
-  require 0.0 <= total <= a + F64(count) * error, 0.0 <= square <= b + 0.5 * error
-  require a + b <= both + 0.2 * error
-
-  claim total + square <= both + F64(count + 1) * error
-
-  prove F64(count + 1) * error >= F64(count) * error + 0.99 * error
-  prove 0.0 <= F64(count) * error <= 2e6 * error
-  prove total <= 5e13 * error and square <= 5e13 * error
 }
 
 proof fn root_is_within(squares: F64, ideal: F64, max_trail: F64, size: F64, count: Int) {
