@@ -36,8 +36,9 @@ If you want whole pixels, round the position, and don't truncate it. It can rest
 | `velocity_cutoff` | 3 Hz | Smooths the velocity. Raise it to notice starts and stops sooner. |
 | `max_gap` | `250ms` | After a longer gap since the last followed reading, the output restarts at the new one. |
 | `max_jump` | none | Ignores a lone reading that jumps further than this. See "Ignoring a wild reading". |
+| `max_trail` | none | Keeps the position within this distance of the reading. See "Limiting the trail". |
 
-Cutoffs, the gap and the jump must be positive, the gain can't be negative, and all must be finite. Breaking that panics, as does asking for fewer than one dimension, or for a jitter that's negative or a NaN. So pass a number from outside through `Hertz.of`, `Gain.of`, `Gap.of`, `Distance.of`, `Dimensions.of` or `Jitter.of`, which return none instead. Check for that before you assign to `max_jump`, where none turns it off.
+Cutoffs, the gap, the jump and the trail must be positive, the gain can't be negative, and all must be finite. Breaking that panics, as does asking for fewer than one dimension, or for a jitter that's negative or a NaN. So pass a number from outside through `Hertz.of`, `Gain.of`, `Gap.of`, `Distance.of`, `Dimensions.of` or `Jitter.of`, which return none instead. Check for that before you assign to `max_jump` or `max_trail`, where none turns it off.
 
 The method is that of the 1€ filter (Casiez, Roussel and Vogel, 2012), except that the velocity is measured between readings, so that it's the true one. A `beta` that was tuned for that filter will usually need raising.
 
@@ -53,6 +54,15 @@ It has limits:
 - A glitch can get through in fast movement, when a reading may be further off, and at a restart, whose reading is never far.
 - A real jump doesn't show until another sample comes. If your device only reports changes, that can be a long time.
 - A held reading doesn't shorten a gap, so keep `max_gap` at two sample intervals or more. Otherwise each hold leads to a restart, and fast movement can go on showing no velocity.
+
+## Limiting the trail
+Smoothing leaves the position behind a moving pointer: 7.6 px at 1000 px/s with the defaults, and about twice that just after a start. To say how far is too far, set `max_trail`, in the position's units, as in `Filter.new(2, Settings { max_trail: 4.0 })`.
+
+If smoothing would leave the position further than that from the reading, counting every axis, it's *pulled* straight toward the reading until it's `max_trail` away. The next sample is smoothed from there. The lag shrinks with the distance, so it's still the true delay. The velocity and the cutoff don't change.
+
+**Keep `max_trail` well above the noise, since noise that's larger drags the pointer about.** Four times a recording's `noise()` is a fair floor, or two pixels on a screen that reports whole ones.
+
+A glitch that's followed drags the pointer too, to within `max_trail` of itself, so set `max_jump` if your device has them. A reading that's held doesn't pull. So with both settings, a fast start trails by more than `max_trail` at the sample that's held, and so does a stroke that ends on one.
 
 ## Calibrating
 Record two or three seconds while the pointer is held still, and say how much jitter you'll accept. Jitter is the root mean square distance from the resting point.
@@ -81,6 +91,8 @@ fn main() {
 
 It keeps your `max_jump`, and never chooses one, since a resting recording can't show how fast a hand starts. A recorded reading that's more than `max_jump` from the median point is *wild*. Calibration leaves those out of the resting point and the noise, and counts them in `wild_readings`. But it tries its settings on the whole recording, so a glitch that would get through in use still counts against them.
 
+It keeps your `max_trail` too, and never chooses one. Pulls on the recording count toward the jitter, but calibration doesn't foresee those that new noise will cause. With a `max_trail` of only twice the noise, simulated jitter in use was up to a third over the desired one. At four times, it made no difference.
+
 It fails with `:too_few_samples`, with `:interrupted` if two samples in a row are more than `max_gap` apart, with `:too_many_wild` if more than a tenth of the readings are wild, or with `:out_of_reach(least)` if the recording is too short or unsteady to support that jitter. For that last one, record for longer, or ask for `least`.
 
 On a screen that reports whole pixels, the noise is a rare flicker to the next pixel. The suggested gain is low enough to smooth that too: the fastest moment of the recording at most doubles the cutoff. There are two limits:
@@ -98,15 +110,16 @@ These hold for any number of dimensions, with floating-point rounding taken into
 - At the first sample, after a reset, and at a sample more than `max_gap` after the last followed reading, the position is exactly the reading, the velocity and the lag are zero, and the reading isn't held.
 - Any other reading is held exactly when it's far and the accepted one before it wasn't, so none is held without `max_jump`. Distances and speeds are measured by squaring, so those below about 1e-150 may count as zero. A held reading keeps the position and the velocity exactly, and adds the time that has passed to the lag.
 - A held reading leaves no trace: each followed reading gets exactly the estimate that a filter without `max_jump` gives when it's fed only the followed readings. Two accepted samples in a row are never both held. These two hold even if the settings change between samples (proofs/held.stet).
-- At a followed reading that isn't a restart, the position, the velocity and the lag are exactly what the method's formulas give (`follows` in steady.stet, and method.stet). The speed counts every axis. In those formulas, a higher speed never gives a reading a smaller share of the output.
-- The output never sticks: it gets at least as near to a followed reading as a plain low-pass filter at `rest_cutoff` would. Nor does it skip its smoothing: within `max_gap`, it moves as far toward that reading as such a filter would at the cutoff for its speed. These two are proved for cutoffs from 1e-9 to 1e9 Hz, to within 1e-13 of the larger coordinate, or 1e-33 if that's more (proved.stet).
+- At a followed reading that isn't a restart, the position, the velocity and the lag are exactly what the method's formulas give (`follows` in steady.stet, and method.stet). Those pull the position and shorten the lag exactly when smoothing leaves it more than `max_trail` away, and so never without `max_trail`. The speed and the trail count every axis. In those formulas, a higher speed never gives a reading a smaller share of the output.
+- With `max_trail`, the position is never further than that from a reading that has just been followed. That's proved for a `max_trail` from 1e-15 to 1e20, coordinates within ±1e20 and up to a million dimensions. Rounding may add, for each dimension, 1e-13 of `max_trail` or of the reading's largest coordinate, whichever is more (proofs/trail.stet).
+- The output never sticks: it gets at least as near to a followed reading as a plain low-pass filter at `rest_cutoff` would. Nor does it skip its smoothing: within `max_gap`, it moves as far toward that reading as such a filter would at the cutoff for its speed, unless it's pulled. These two are proved for cutoffs from 1e-9 to 1e9 Hz, to within 1e-13 of the larger coordinate, or 1e-33 if that's more (proved.stet).
 - The position, the velocity and the lag are always finite, the lag is never negative, and `update` never panics.
 - `estimate()` returns the result of the last accepted sample, or none for a filter that's new or was reset.
 
 **Calibration**
 - A recording refuses samples by the same rules as a filter, and keeps each one that it accepts, unchanged and in order.
 - `calibrate` fails with `:too_few_samples` exactly when there are fewer than two, and with `:interrupted` exactly when an interval is longer than `max_gap`. Otherwise it fails with `:too_many_wild` exactly when more than a tenth of the readings are more than `max_jump` from the median point, and `wild_readings` is how many are. Finding the median point is only tested.
-- The suggested settings keep your `max_gap`, `max_jump` and `velocity_cutoff`, and their time constant at rest is at most a tenth of the recording, give or take rounding.
+- The suggested settings keep your `max_gap`, `max_jump`, `max_trail` and `velocity_cutoff`, and their time constant at rest is at most a tenth of the recording, give or take rounding.
 - The reported jitter is never less than that of a real Filter which replays the recording with those settings, starting from the resting point. Finding the resting point, without the wild readings, is only tested. Both are measured by squaring, so distances below about 1e-150 may count as zero.
 - The suggested gain is the largest with which the mean resting speed raises the cutoff by at most a quarter and the highest at most doubles it, give or take rounding. It's 0 if the mean is 0. Both speeds are measured with your `velocity_cutoff` and `max_jump`. That they're the true mean and the true highest is only tested.
 - When a real Filter replays the recording with the suggested settings, starting from the resting point, no sample raises its cutoff to more than twice `rest_cutoff`, give or take rounding.
@@ -115,6 +128,7 @@ These hold for any number of dimensions, with floating-point rounding taken into
 
 **Only tested**
 - In steady movement, the velocity and the lag are the true ones, and the delay is the same at any sample rate that doesn't cause restarts. The tests compare those with exact answers, and with a separate model in up to seven dimensions.
+- The limit on the trail at sizes that its proof leaves out. A trail below about 1e-150 may count as zero, and isn't pulled then.
 - The defaults, and the value of the limit on coordinates.
 - `calibrate` finds the cutoff with the least lag, unless that's steady enough by less than 1%. It allows for white noise at the recording's real intervals, leaves wild readings out of that noise, accepts the `least` that it offers, hardly smooths a pointer that's already steady if nothing is wild or held, ends, and doesn't panic. Those, `noise()` and `rest_lag_seconds` are tested on generated recordings, most of them in up to five dimensions.
 - How well the suggested settings do on new readings, which is tested on simulated noise.

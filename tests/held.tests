@@ -135,7 +135,7 @@ test "a change to max_jump applies from the next sample" {
   expect filter.update(24ms, [5000.0, 0.0]).is_held
 }
 
-// NOTES.md has a question about this.
+// The owner chose to keep this, and README.md gives it as a limit.
 test "fast movement keeps restarting unless max_gap is at least two intervals" {
   (max_gap, velocity) = each((399ms, 0.0), (400ms, 250.0))
   var filter = Filter.new(1, Settings { ..guarded, max_gap })
