@@ -102,33 +102,52 @@ On a screen that reports whole pixels, the noise is a rare flicker to the next p
 The result is an estimate, and is for a filter that has settled: each stroke starts at its first reading, noise and all. On simulated white noise, evenly spaced or not, two seconds at 120 Hz gave no more than about 15% over the desired jitter in 19 runs of 20, or 25% for a jitter that few such recordings reach. A slow tremor needs a longer recording, and a short one that only just passes can give twice the jitter or more. It hasn't been tried on real devices.
 
 ## What's proved
-These hold for any number of dimensions, with floating-point rounding taken into account, and for any settings unless they say otherwise.
+These hold for any settings and any number of dimensions, with floating-point rounding taken into account, except as "Where the proofs stop" says below.
 
 **The filter**
 - Each smoothed coordinate lies between its previous output and the new reading.
-- A sample is refused exactly when its time doesn't advance, it has the wrong number of coordinates, or one of them is a NaN or out of range, and the failure names the first of those. A refused sample changes nothing.
-- At the first sample, after a reset, and at a sample more than `max_gap` after the last followed reading, the position is exactly the reading, the velocity and the lag are zero, and the reading isn't held.
-- Any other reading is held exactly when it's far and the accepted one before it wasn't, so none is held without `max_jump`. Distances and speeds are measured by squaring, so those below about 1e-150 may count as zero. A held reading keeps the position and the velocity exactly, and adds the time that has passed to the lag.
-- A held reading leaves no trace: each followed reading gets exactly the estimate that a filter without `max_jump` gives when it's fed only the followed readings. Two accepted samples in a row are never both held. These two hold even if the settings change between samples (proofs/held.stet).
-- At a followed reading that isn't a restart, the position, the velocity and the lag are exactly what the method's formulas give (`follows` in steady.stet, and method.stet). Those pull the position and shorten the lag exactly when smoothing leaves it more than `max_trail` away, and so never without `max_trail`. The speed and the trail count every axis. In those formulas, a higher speed never gives a reading a smaller share of the output.
-- With `max_trail`, the position is never further than that from a reading that has just been followed. That's proved for a `max_trail` from 1e-15 to 1e20, coordinates within ±1e20 and up to a million dimensions. Rounding may add, for each dimension, 1e-13 of `max_trail` or of the reading's largest coordinate, whichever is more (proofs/trail.stet).
-- The output never sticks: it gets at least as near to a followed reading as a plain low-pass filter at `rest_cutoff` would. Nor does it skip its smoothing: within `max_gap`, it moves as far toward that reading as such a filter would at the cutoff for its speed, unless it's pulled. These two are proved for cutoffs from 1e-9 to 1e9 Hz, to within 1e-13 of the larger coordinate, or 1e-33 if that's more (proved.stet).
+- A sample is refused exactly when its time doesn't advance, it has the wrong number of coordinates, or one of them is a NaN or out of range. The failure names the first of those, and a refused sample changes nothing.
+- The output restarts at the first sample, after a reset, and at a sample more than `max_gap` after the last followed reading. The position is then exactly the reading, the velocity and the lag are zero, and the reading isn't held.
+- Any other reading is held exactly when it's far and the accepted one before it wasn't. So none is held without `max_jump`, and two in a row never are.
+- A held reading keeps the position and the velocity exactly, and adds the time that has passed to the lag.
+- A held reading leaves no trace, even if the settings change. Each followed reading gets exactly the estimate that a filter without `max_jump` gives when it's fed only the followed readings (proofs/held.stet).
+- Between restarts, a followed reading gets exactly the position, the velocity and the lag that the method's formulas give (`follows` in steady.stet, and method.stet). In those formulas, a higher speed never means more smoothing, before any pull.
+- A followed reading pulls the position, and shortens the lag, exactly when smoothing leaves it more than `max_trail` away, counting every axis. So nothing is pulled without `max_trail`.
+- The position is never more than `max_trail` from a reading that has just been followed, give or take rounding (proofs/trail.stet). It can be any distance from one that's held.
+- The output never sticks: it gets at least as near to a followed reading as a plain low-pass filter at `rest_cutoff` would (proved.stet).
+- The output never skips its smoothing: unless it restarts or is pulled, it moves just as far toward a followed reading as a plain low-pass filter would at the cutoff for its speed (proved.stet).
 - The position, the velocity and the lag are always finite, the lag is never negative, and `update` never panics.
 - `estimate()` returns the result of the last accepted sample, or none for a filter that's new or was reset.
 
 **Calibration**
+
+A *replay* gives the recording to a real Filter that has the suggested settings, with the resting point in place of the first reading.
 - A recording refuses samples by the same rules as a filter, and keeps each one that it accepts, unchanged and in order.
-- `calibrate` fails with `:too_few_samples` exactly when there are fewer than two, and with `:interrupted` exactly when an interval is longer than `max_gap`. Otherwise it fails with `:too_many_wild` exactly when more than a tenth of the readings are more than `max_jump` from the median point, and `wild_readings` is how many are. Finding the median point is only tested.
-- The suggested settings keep your `max_gap`, `max_jump`, `max_trail` and `velocity_cutoff`, and their time constant at rest is at most a tenth of the recording, give or take rounding.
-- The reported jitter is never less than that of a real Filter which replays the recording with those settings, starting from the resting point. Finding the resting point, without the wild readings, is only tested. Both are measured by squaring, so distances below about 1e-150 may count as zero.
-- The suggested gain is the largest with which the mean resting speed raises the cutoff by at most a quarter and the highest at most doubles it, give or take rounding. It's 0 if the mean is 0. Both speeds are measured with your `velocity_cutoff` and `max_jump`. That they're the true mean and the true highest is only tested.
-- When a real Filter replays the recording with the suggested settings, starting from the resting point, no sample raises its cutoff to more than twice `rest_cutoff`, give or take rounding.
+- `calibrate` fails with `:too_few_samples` exactly when there are fewer than two, and with `:interrupted` exactly when an interval is longer than `max_gap`.
+- Otherwise it fails with `:too_many_wild` exactly when more than a tenth of the readings are more than `max_jump` from the median point. `wild_readings` is how many are. Finding the median point is only tested.
+- Suggested settings keep your `max_gap`, `max_jump`, `max_trail` and `velocity_cutoff`.
+- Their time constant at rest, which is 1 / (2π × `rest_cutoff`) seconds, is at most a tenth of the recording, give or take rounding.
+- The reported jitter is never less than the replay's. Finding the resting point, without the wild readings, is only tested.
+- No sample in the replay raises the cutoff to more than twice `rest_cutoff`, give or take rounding.
+- The suggested gain is the largest with which the mean resting speed raises the cutoff by at most a quarter and the highest at most doubles it, give or take rounding. It's 0 if the mean is 0. Measuring those two speeds is only tested.
 
 **Checked on every call:** `calibrate` only returns settings whose reported jitter is within what you asked for, and so the replay's is too.
 
+**Where the proofs stop**
+- Distances and speeds are measured by squaring, so those below about 1e-150 may count as zero. That goes for jitter, and for what's far, wild or pulled.
+- The limit on the trail is proved for a `max_trail` from 1e-15 to 1e20, positions and readings within ±1e20, and up to a million dimensions. For each dimension, rounding may add 1e-13 of `max_trail` or of the reading's largest coordinate, whichever is more.
+- That the output never sticks or skips its smoothing is proved for cutoffs from 1e-9 to 1e9 Hz. On each axis, rounding may move it by 1e-13 of the previous output or of the reading, or by 1e-33, whichever is most.
+
 **Only tested**
 - In steady movement, the velocity and the lag are the true ones, and the delay is the same at any sample rate that doesn't cause restarts. The tests compare those with exact answers, and with a separate model in up to seven dimensions.
-- The limit on the trail at sizes that its proof leaves out. A trail below about 1e-150 may count as zero, and isn't pulled then.
+- The limit on the trail at sizes that its proof leaves out.
 - The defaults, and the value of the limit on coordinates.
-- `calibrate` finds the cutoff with the least lag, unless that's steady enough by less than 1%. It allows for white noise at the recording's real intervals, leaves wild readings out of that noise, accepts the `least` that it offers, hardly smooths a pointer that's already steady if nothing is wild or held, ends, and doesn't panic. Those, `noise()` and `rest_lag_seconds` are tested on generated recordings, most of them in up to five dimensions.
+- That `calibrate` finds settings when there are some. No proof says that an `:out_of_reach` is right.
+- The rest of calibration, on generated recordings, most of them in up to five dimensions:
+  - It finds the cutoff with the least lag, unless that's steady enough by less than 1%. With `max_trail`, it has missed by 2% (REVIEWS.md).
+  - It allows for white noise at the recording's real intervals, and leaves wild readings out of that noise.
+  - It accepts the `least` that it offers.
+  - It hardly smooths a pointer that's already steady, if nothing is wild or held.
+  - It ends, and doesn't panic.
+  - `noise()` and `rest_lag_seconds` are right.
 - How well the suggested settings do on new readings, which is tested on simulated noise.
