@@ -34,3 +34,32 @@ All through a separate program that added the package, apart from one throwaway 
 - 3,000 recordings with white noise, whole pixels, tremor, drift and glitches, at even, uneven, batched and stalled intervals, against a fine search of cutoffs. Only bug 1 showed.
 - 20,000 short runs with extreme settings, times and coordinates. None panicked, or gave a NaN or an infinity. Settings that aren't allowed do panic, as documented.
 - Size: calibrating 10,000 samples took 0.1 s, and a million took 24 s. Many ties made no difference.
+
+## 2027-01-06, second review, at 041a44f
+The code is the same as above, so this looked where that review didn't. It found one small bug, which is a second way to get bug 1's wrong answer. Nothing broke a rule of SPEC.md. Below, settings are the defaults and samples are 8 ms apart, unless it says otherwise. Samples count from 0.
+
+### Bug
+1. **Calibration also refuses a jitter that's within reach when there's no `max_trail`.**
+   - Input: 300 samples that take turns at (500, 300) and (501, 300). Sample 150 is a glitch at (500, 600), and the interval after it is 16 ms. Call `calibrate(0.088, Settings { max_jump: 10.0, max_gap: 20ms })`. That gap is above README.md's floor of two of the usual intervals.
+   - Right answer: settings. By calibration's own measure, a `rest_cutoff` of 0.955 with its gain of 0.02729 is allowed and gives a jitter of 0.08579, which is steady enough by 2.5%. README.md and NOTES.md allow a miss of about 1%, and README.md names only `max_trail` as an exception.
+   - What it did: failed with `:out_of_reach(0.08807)`. That `least` is 2.7% too high, which is the worst that I found.
+   - With the default `max_gap`, make that interval 248 ms. Then 0.097 is refused, though 0.776 Hz gives 0.09558, which is steady enough by 1.5%.
+
+### For the owner to decide
+Each of these could hurt a user, and isn't listed above. The documents understate the first three, and name the rest.
+- **A sharp turn is smoothed as if the pointer were slow.** A pen that reverses at 1000 px/s trails by up to 25 px, where README.md gives 7.6 px, and twice that after a start. After a second of steps of +8 px, a step of −8 px moves the position 44% of the way to the reading, but a faster one of −53 px moves it only 5%. That meets SPEC.md, which goes by the *estimated* speed. NOTES.md's rule 5 just says "moving faster", and is only true of the estimate.
+- **A lone glitch soon after a fast start gets through `max_jump`, even if it's very far.** With `max_jump` 10, a new filter gets (24 × i, 0). If y is 300 at sample 2, 3 or 4, the position goes 251 to 270 px off the line, or 296 px with `max_trail` 4. At samples 5 to 13 it's held. That meets the rule, since the reading before was far too, but README.md's list of limits doesn't warn of it.
+- **A new filter can show six times the desired jitter,** where NOTES.md says "two or three times". Take 300 samples at (500, 300), with samples 0 and 150 at (501, 300). Calibrating for 0.02 succeeds, and a new filter that's given the recording shows 0.126. With 2.5 s of white noise at 1 kHz, 1 px on each of two axes, calibrated for 0.1, it was over three times in 25 of 199 runs.
+- **A slow sway can pass as steady.** For 300 samples of x = 2 × cos(2π × 0.1 Hz × (t − 1.2 s)), `calibrate(0.3)` reports 0.16 and suggests next to no smoothing. Over whole sways, the jitter is 1.41.
+- **Other glitches get through `max_jump` 10.** Two in a row, 300 px out, move the position 269 px. One at a stroke's first sample is output twice, since the true reading after it is held. At 3000 px/s, one that's 50 px to the side moves it 38 px.
+- **A real jump can stay unseen.** With `max_jump` 10 and `max_trail` 2, (0, 0) and then (200, 0) leave the position at (0, 0) until the device next reports.
+
+### What I tried
+All through separate programs that added the package, apart from one throwaway test that measured the bug's cutoffs.
+- 510 recordings with a stall, most with a glitch or a stray reading beside it, against a fine search of cutoffs in Python. Only the bug showed.
+- 72,000 calibrations on white noise in one to three dimensions, at even, uneven, batched and stalled intervals, with each suggestion then used on new noise. README.md's "about 15%" held with the defaults for jitters that most recordings reach. In one dimension it was 25% with a `velocity_cutoff` of 0.3. With stalls, the rare recording that only just passed was up to 39% over, or 56% at that cutoff.
+- 400 recordings of 2 to 300 samples, with white noise, mains hum, flickers or a pen that's landing, asked for up to 120 jitters each. A looser jitter never failed or cost more lag, `least` was always accepted, and a pointer that was steady enough was hardly smoothed.
+- The lag as the average age of the readings, in uneven movement with holds, pulls and restarts, by carrying the time on a tiny extra axis. It was right to 1e-13 s over 100,000 updates.
+- Rotating the readings, adding still axes, and starting at a time counted from 1970, for the filter and for calibration. For the filter, also other units and negative times. Only rounding changed.
+- Copies of a filter in the middle of a hold, estimates that are kept, a reused buffer, and `Hertz.of` and its like at zero, a negative, an infinity and a NaN. All were right.
+- Size: eight hours at rest at 1 kHz took 4 s, and so did calibrating 300 samples in 10,000 dimensions.
