@@ -75,3 +75,27 @@ test "a flicker's speed is measured with the caller's velocity cutoff" {
   expect settings.velocity_cutoff == 10.0
   expect is_about(settings.speed_gain, settings.rest_cutoff / 41.81)
 }
+
+test "a flicker in the first reading lowers the gain too" {
+  calibration = record(i => i == 0).calibrate(0.02)
+  expect is_about(calibration.settings.speed_gain, 0.3323)
+  expect is_about(calibration.settings.rest_cutoff, 5.425)
+  expect is_about(calibration.rest_lag_seconds, 0.02933)
+
+  var filter = Filter.new(2, calibration.settings)
+  _ = filter.update(0ms, reading(false))
+  expect is_about(filter.update(8ms, reading(true)).position[0] - 500.0, 0.3533)
+}
+
+test "a stray first reading counts toward the gain, unless a filter would hold it" {
+  (first, target, cutoff, gain, wild) =
+    each(([503.0, 304.0], 0.1, 5.187, 0.06357, 0), ([500.0, 600.0], 0.02, 1.478, 0.09026, 1))
+  var recording = Recording.new(2)
+  for i in 0..300 {
+    recording.add(i * 8ms, if i == 0 { first } else { reading(i == 150) })
+  }
+
+  calibration = recording.calibrate(target, Settings { max_jump: 10.0 })
+  expect is_about(calibration.settings.speed_gain, gain)
+  expect is_about(calibration.settings.rest_cutoff, cutoff) and calibration.wild_readings == wild
+}
