@@ -155,6 +155,10 @@ pub fn Recording.calibrate(self, max_jitter: Jitter, base: Settings = Settings {
     )
   }
 
+  claim if succeeds {
+    at_most_doubles(result.settings, @first_speed(resting_point, result.settings))
+  }
+
   claim if succeeds { suits(result.settings, @replay(resting_point, base).speeds) }
   claim if succeeds { keeps_others(result.settings, base) }
 

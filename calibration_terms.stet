@@ -63,6 +63,15 @@ spec fn Recording.replayed_speed(self, center: List<F64>, settings: Settings, in
   method.sum_of_squares(estimate.velocity).sqrt()
 }
 
+// The speed that a new filter reports for the first reading, if that comes after the center, at the
+// times of the first two samples.
+spec fn Recording.first_speed(self, center: List<F64>, settings: Settings) -> F64 {
+  if @samples.size < 2 { return F64.nan() }
+  settled = updated(Filter.new(@dimensions, settings), @samples[0].time, center)
+  estimate = updated(settled, @samples[1].time, @samples[0].reading).estimate() else return F64.nan()
+  method.sum_of_squares(estimate.velocity).sqrt()
+}
+
 // A claim can't make a call that edits, so this makes it on a copy.
 fn updated(filter: Filter, time: Duration, reading: [F64]) -> Filter {
   claim never panics

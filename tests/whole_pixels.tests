@@ -99,3 +99,21 @@ test "a stray first reading counts toward the gain, unless a filter would hold i
   expect is_about(calibration.settings.speed_gain, gain)
   expect is_about(calibration.settings.rest_cutoff, cutoff) and calibration.wild_readings == wild
 }
+
+type Count = Int where 20 <= it <= 60
+
+// This doesn't replay the recording, so it can't share a blind spot with calibration.
+test "a flicker is smoothed in use, wherever it came in the recording" (count: Count, hertz: u8) {
+  base = Settings { velocity_cutoff: F64(2).pow(F64(hertz) / 16.0 - 6.0) }
+  for at in 0..count {
+    var recording = Recording.new(2)
+    for i in 0..count { recording.add(i * 8ms, reading(i == at)) }
+    settings = recording.calibrate(0.8 / F64(count).sqrt(), base).settings
+
+    // The flicker drew the resting point toward itself, so it's a little less than a pixel away.
+    var filter = Filter.new(2, settings)
+    _ = filter.update(0ms, [500.0 + 1.0 / F64(count), 300.0])
+    speed = filter.update(8ms, reading(true)).velocity[0]
+    expect settings.speed_gain * speed <= settings.rest_cutoff * (1.0 + 1e-9)
+  }
+}
