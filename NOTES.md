@@ -11,7 +11,7 @@
 5. Moving faster never gets a followed reading more smoothing, and the delay in steady movement doesn't depend on the device's sample rate.
 6. The velocity and the lag are honest: in steady movement they're the true velocity and the true delay.
 7. Calibration never suggests settings that miss the desired steadiness on the recording, for a filter that has settled. If it can't find any, it says so.
-8. With the suggested settings, nothing in the resting recording raises a settled filter's cutoff to more than twice `rest_cutoff`, give or take rounding.
+8. With the suggested settings, no resting speed, the first reading's included, raises the cutoff to more than twice `rest_cutoff`, give or take rounding.
 9. A held reading leaves no trace. Each followed reading gets exactly the position, velocity and lag that a filter without `max_jump` gives when it's fed only the followed readings.
 10. The pointer never freezes: two accepted samples in a row are never both held.
 11. Without `max_jump`, no reading is far, held or wild.
@@ -33,10 +33,11 @@
 - Calibration keeps the caller's `max_trail`, and never chooses one. Pulls on the recording count toward the jitter, so a `max_trail` that's too near the noise gives `:out_of_reach`.
 - All axes share one cutoff, which comes from the length of the velocity.
 - The resting point is the mean of the readings that aren't wild. A settled filter has the caller's `max_jump` and `max_trail`, and is given the whole recording, with the resting point in place of the first reading. The resting speeds are those that it sees at the other samples, with the caller's `velocity_cutoff`, counting every axis. Its held samples count toward those and the jitter like any other. A new filter that's given the recording itself can show two or three times the desired jitter, if that's near the least on offer.
+- The highest resting speed also counts the first reading, and the mean doesn't. Its speed is what a new filter with the caller's settings reports when it's given the resting point and then that reading, at the times of the first two samples. That's zero if it's held.
 - Noise below about 1e-150 may count as zero, and calibration then reports no jitter and suggests no smoothing. So may a distance or a speed that small, in judging what's far, wild or pulled.
 - Calibration never suggests a time constant longer than a tenth of the recording.
 - Calibration never promises less jitter than white noise would leave at the recording's intervals, if it were as large as the noise of the readings that aren't wild, even if the recording did better.
-- The suggested gain is the largest with which the mean resting speed raises the cutoff by at most a quarter, and the highest at most doubles it. So the mean alone decides, unless the highest is more than four times the mean. The gain is 0 if the recording shows no movement at all. That goes for every suggestion, and for the settings behind `least`.
+- The suggested gain is the largest with which the mean resting speed raises the cutoff by at most a quarter, and the highest at most doubles it. So the mean alone decides, unless the highest is more than four times the mean. The gain is 0 if the mean is 0. That goes for every suggestion, and for the settings behind `least`.
 - The lag at rest and the allowance for white noise come from the cutoff at the mean resting speed. Both are for smoothing alone, with no pulls.
 - A pointer that's already steady enough gets next to no smoothing: a lag of at most about a hundredth of its shortest sample interval. That's so whenever the desired jitter is 2% or more above the recording's noise, and nothing is wild or held.
 - Calibration suggests the least smoothing that's steady enough, even where more smoothing would be less steady. It tries cutoffs 10% apart, so it can pass over one that's steady enough by less than about 1%. The `least` in `:out_of_reach` is the best of those that it tried.

@@ -97,7 +97,7 @@ It fails with `:too_few_samples`, with `:interrupted` if two samples in a row ar
 
 On a screen that reports whole pixels, the noise is a rare flicker to the next pixel. The suggested gain is low enough to smooth that too: the fastest moment of the recording at most doubles the cutoff. There are two limits:
 - A recording can't tell a flicker from a stray reading that isn't held, so either lowers the gain, and the pointer then lags more in fast movement.
-- A recording with few flickers doesn't show how often they come, so the jitter in use can be twice the desired one or more. A flicker in the very first sample hardly counts toward the gain, since calibration starts from the resting point in its place.
+- A recording with few flickers doesn't show how often they come, so the jitter in use can be twice the desired one or more.
 
 The result is an estimate, and is for a filter that has settled: each stroke starts at its first reading, noise and all. On simulated white noise, evenly spaced or not, two seconds at 120 Hz gave no more than about 15% over the desired jitter in 19 runs of 20, or 25% for a jitter that few such recordings reach. A slow tremor needs a longer recording, and a short one that only just passes can give twice the jitter or more. It hasn't been tried on real devices.
 
@@ -128,7 +128,7 @@ A *replay* gives the recording to a real Filter that has the suggested settings,
 - Suggested settings keep your `max_gap`, `max_jump`, `max_trail` and `velocity_cutoff`.
 - Their time constant at rest, which is 1 / (2π × `rest_cutoff`) seconds, is at most a tenth of the recording, give or take rounding.
 - The reported jitter is never less than the replay's. Finding the resting point, without the wild readings, is only tested.
-- No sample in the replay raises the cutoff to more than twice `rest_cutoff`, give or take rounding.
+- No sample in the replay raises the cutoff to more than twice `rest_cutoff`, give or take rounding. Nor does the first reading, if a new filter gets the resting point and then that reading, at the times of the first two samples.
 - The suggested gain is the largest with which the mean resting speed raises the cutoff by at most a quarter and the highest at most doubles it, give or take rounding. It's 0 if the mean is 0. Measuring those two speeds is only tested.
 
 **Checked on every call:** `calibrate` only returns settings whose reported jitter is within what you asked for, and so the replay's is too.

@@ -151,15 +151,22 @@ pub fn Recording.calibrate(self, max_jitter: Jitter, base: Settings = Settings {
       resting_point,
       base,
       result.settings,
-      @replay(resting_point, base).speeds,
+      @resting_speeds(resting_point, base),
     )
   }
 
   claim if succeeds {
     at_most_doubles(result.settings, @first_speed(resting_point, result.settings))
+  } by {
+    same_first_speed(self, resting_point, base, result.settings)
+    slower_is_allowed(
+      result.settings,
+      @resting_speeds(resting_point, base),
+      @first_speed(resting_point, base),
+    )
   }
 
-  claim if succeeds { suits(result.settings, @replay(resting_point, base).speeds) }
+  claim if succeeds { suits(result.settings, @resting_speeds(resting_point, base)) }
   claim if succeeds { keeps_others(result.settings, base) }
 
   if @samples.size < 2 { fail CalibrationError.too_few_samples }
@@ -175,7 +182,7 @@ pub fn Recording.calibrate(self, max_jitter: Jitter, base: Settings = Settings {
 
   // The velocity, and so what's held, doesn't depend on the settings that are chosen here. So every
   // trial has the same resting speeds.
-  rest = Rest { center, noise, wild_readings, speeds: @replay(center, base).speeds }
+  rest = Rest { center, noise, wild_readings, speeds: @resting_speeds(center, base) }
 
   highest = low_pass.cutoff_for(@shortest_interval().float_seconds() * least_time_constant)
   lowest = low_pass.cutoff_for(seconds / time_constants_needed)
@@ -224,6 +231,28 @@ type Rest { center: List<F64>, noise: F64, wild_readings: Size, speeds: Speeds }
 
 // The mean and the highest of the speeds that a settled filter sees over a recording.
 type Speeds { mean: F64, peak: F64 }
+
+// Returns a replay's speeds. A replay leaves out the first reading, which may be the only flicker,
+// so the highest speed also counts a step to it from the center.
+fn Recording.resting_speeds(self, center: List<F64>, settings: Settings) -> Speeds {
+  proved require @samples.size >= 2 and @is_point(center)
+
+  claim identical(result.mean, @replay(center, settings).speeds.mean)
+  claim result.peak == max(@replay(center, settings).speeds.peak, @first_speed(center, settings))
+  claim 0.0 <= @first_speed(center, settings) <= result.peak
+  claim every i in 0..@samples.size { 0.0 <= @replayed_speed(center, settings, i) <= result.peak }
+
+  var filter = Filter.new(@dimensions, settings)
+  first = {
+    _ = filter.update(@samples[0].time, center)
+    filter.update(@samples[1].time, @samples[0].reading)
+  } catch _ {
+    panic("`add` checked every sample")
+  }
+
+  speeds = @replay(center, settings).speeds
+  Speeds { ..speeds, peak: max(speeds.peak, low_pass.speed(first.velocity)) }
+}
 
 // Returns the largest gain with which neither speed raises the cutoff by more than it may.
 fn Speeds.gain_for(self, cutoff: F64) -> F64 {

@@ -68,7 +68,8 @@ spec fn Recording.replayed_speed(self, center: List<F64>, settings: Settings, in
 spec fn Recording.first_speed(self, center: List<F64>, settings: Settings) -> F64 {
   if @samples.size < 2 { return F64.nan() }
   settled = updated(Filter.new(@dimensions, settings), @samples[0].time, center)
-  estimate = updated(settled, @samples[1].time, @samples[0].reading).estimate() else return F64.nan()
+  estimate =
+    updated(settled, @samples[1].time, @samples[0].reading).estimate() else return F64.nan()
   method.sum_of_squares(estimate.velocity).sqrt()
 }
 

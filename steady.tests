@@ -272,7 +272,7 @@ test "if an allowed cutoff is steady enough by 1%, calibration finds as little l
     center,
     noise: recording.noise_around(center, is_wild),
     wild_readings: is_wild.count(wild => wild),
-    speeds: recording.replay(center, base).speeds,
+    speeds: recording.resting_speeds(center, base),
   }
 
   // The time constants go from a tenth of the recording to a hundredth of its shortest interval.

@@ -28,6 +28,13 @@ proof fn same_velocity(
   if count > 1 { same_velocity(recording, center, a, b, count - 1) }
 }
 
+proof fn same_first_speed(recording: Recording, center: List<F64>, a: Settings, b: Settings) {
+  require a.velocity_cutoff == b.velocity_cutoff, a.max_gap == b.max_gap, a.max_jump == b.max_jump
+  require recording.samples.size >= 2, recording.is_point(center)
+
+  claim identical(recording.first_speed(center, a), recording.first_speed(center, b))
+}
+
 proof fn slower_is_allowed(settings: Settings, speeds: Speeds, speed: F64) {
   require suits(settings, speeds), 0.0 <= speed <= speeds.peak
 

@@ -101,8 +101,16 @@ fn Trace.replay(self, settings: Settings) -> (F64, List<F64>) {
   (@spread(positions), speeds)
 }
 
-// Returns the cutoff that such a filter used for each reading after the first. It's worked out from
-// the lag, which shows the share of the output that the reading got.
+// Returns the speed that a new filter reports for the first reading, if that comes after the mean.
+fn Trace.first_speed(self, settings: Settings) -> F64 {
+  var filter = Filter.new(@readings[0].size, settings)
+  _ = filter.update(@times[0], @mean().map(x => x * @unit))
+  velocity = filter.update(@times[1], @readings[0].map(x => x * @unit)).velocity
+  velocity.sum(v => (v / @unit).powi(2)).sqrt()
+}
+
+// Returns the cutoff that a settled filter used for each reading after the first. It's worked out
+// from the lag, which shows the share of the output that the reading got.
 fn Trace.cutoffs_used(self, settings: Settings) -> List<F64> {
   var filter = Filter.new(@readings[0].size, settings), cutoffs = List<F64>()
   var lag = filter.update(@times[0], @mean().map(x => x * @unit)).lag_seconds
@@ -192,7 +200,8 @@ fn expect_suits(rest: Trace, calibration: Calibration, target: F64) {
   // speed.
   rises = speeds.map(speed => settings.speed_gain * speed * rest.unit / settings.rest_cutoff)
   rise = rises.sum() / F64(rises.size)
-  share_of_limit = max(rise / 0.25, rises.max() else panic("it has two samples"))
+  first_rise = settings.speed_gain * rest.first_speed(settings) * rest.unit / settings.rest_cutoff
+  share_of_limit = max(rise / 0.25, max(first_rise, rises.max() else panic("it has two samples")))
   is_still = speeds.all(speed => speed == 0.0)
   expect if is_still { settings.speed_gain == 0.0 } else { share_of_limit.is_near(1.0, 1e-6) }
   expect (lag * tau * settings.rest_cutoff * (1.0 + rise)).is_near(1.0, 1e-6)
@@ -264,11 +273,12 @@ test "no stray reading more than doubles the cutoff, and the gain is as high as 
 
   factors = rest.cutoffs_used(settings).map(cutoff => cutoff / settings.rest_cutoff)
   mean = factors.sum() / F64(factors.size)
-  expect factors.all(factor => factor <= 2.0 + 1e-6)
+  first = 1.0 + settings.speed_gain * rest.first_speed(settings) * rest.unit / settings.rest_cutoff
+  expect first <= 2.0 + 1e-6 and factors.all(factor => factor <= 2.0 + 1e-6)
   expect mean <= 1.25 + 1e-6
 
   // Any more gain would break one of those limits.
-  expect mean >= 1.25 - 1e-6 or factors.any(factor => factor >= 2.0 - 1e-6)
+  expect mean >= 1.25 - 1e-6 or first >= 2.0 - 1e-6 or factors.any(factor => factor >= 2.0 - 1e-6)
   expect (calibration.rest_lag_seconds * tau * settings.rest_cutoff * mean).is_near(1.0, 1e-6)
 }
 
