@@ -153,3 +153,9 @@ test "noise that drags the pointer about counts against the settings" {
   expect flickering().calibrate(0.2, Settings { max_trail: 0.1 }) fails :out_of_reach(least)
     and is_about(least, 0.4)
 }
+
+test "a max_trail that's too short is blamed, and the recording isn't" {
+  var message = ""
+  _ = flickering().calibrate(0.2, Settings { max_trail: 0.25 }) catch e { message = "{e}" }
+  expect message.starts_with("max_trail is too near the noise for a jitter below 0.25")
+}
