@@ -6,7 +6,7 @@ part proofs/rounding
 import math { tau }
 import ./low_pass { is_between }
 import ./method
-import ./steady { Estimate, Filter, Settings }
+import ./steady { Estimate, Filter, Jitter, Recording, Settings }
 
 pub data Sample { time: Duration, reading: List<F64> }
 
@@ -163,4 +163,13 @@ pub proof fn faster_is_smoothed_less(settings: Settings, seconds: F64, slow: F64
     method.cutoff(settings.rest_cutoff, settings.speed_gain, slow),
     method.cutoff(settings.rest_cutoff, settings.speed_gain, fast),
   )
+}
+
+// The recording is only blamed for a jitter that the same call without `max_trail` can't reach.
+pub proof fn blames_the_cause(recording: Recording, max_jitter: Jitter, base: Settings) {
+  spec unlimited = Settings { ..base, max_trail: none }
+
+  claim if recording.calibrate(max_jitter, base) fails :out_of_reach(_) {
+    recording.calibrate(max_jitter, unlimited) fails :out_of_reach(_)
+  }
 }
