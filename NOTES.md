@@ -29,8 +29,8 @@
 - A pull shortens the lag in the same proportion as the distance to the reading, which keeps it the true delay (rule 6).
 - A held reading never moves the position, even if `max_trail` was set or lowered just before it.
 - A recorded reading is wild if it's more than `max_jump` from the median point, which is each axis's median, or the mean of the middle two. Calibration's resting point and noise leave out the wild readings, but `noise()` counts them.
-- Calibration keeps the caller's `max_jump`. It fails with `:too_many_wild` if more than a tenth of the readings are wild, which ranks after `:too_few_samples` and `:interrupted`, and before `:out_of_reach`. `:interrupted` goes by the intervals between all the samples, wild or not.
-- Calibration keeps the caller's `max_trail`, and never chooses one. Pulls on the recording count toward the jitter, so a `max_trail` that's too near the noise gives `:out_of_reach`.
+- Calibration keeps the caller's `max_jump`. It fails with `:too_many_wild` if more than a tenth of the readings are wild, which ranks after `:too_few_samples` and `:interrupted`, and before `:trail_too_short` and `:out_of_reach`. `:interrupted` goes by the intervals between all the samples, wild or not.
+- Calibration keeps the caller's `max_trail`, and never chooses one. Pulls on the recording count toward the jitter.
 - All axes share one cutoff, which comes from the length of the velocity.
 - The resting point is the mean of the readings that aren't wild. A settled filter has the caller's `max_jump` and `max_trail`, and is given the whole recording, with the resting point in place of the first reading. The resting speeds are those that it sees at the other samples, with the caller's `velocity_cutoff`, counting every axis. Its held samples count toward those and the jitter like any other. A new filter that's given the recording itself can show two or three times the desired jitter, if that's near the least on offer.
 - The highest resting speed also counts the first reading, and the mean doesn't. Its speed is what a new filter with the caller's settings reports when it's given the resting point and then that reading, at the times of the first two samples. That's zero if it's held.

@@ -93,7 +93,14 @@ It keeps your `max_jump`, and never chooses one, since a resting recording can't
 
 It keeps your `max_trail` too, and never chooses one. Pulls on the recording count toward the jitter, but calibration doesn't foresee those that new noise will cause. With a `max_trail` of only twice the noise, simulated jitter in use was up to a third over the desired one. At four times, it made no difference.
 
-It fails with `:too_few_samples`, with `:interrupted` if two samples in a row are more than `max_gap` apart, with `:too_many_wild` if more than a tenth of the readings are wild, or with `:out_of_reach(least)` if the recording is too short or unsteady to support that jitter. For that last one, record for longer, or ask for `least`.
+It fails with the first of these that applies:
+- `:too_few_samples`, if there are fewer than two.
+- `:interrupted`, if two samples in a row are more than `max_gap` apart.
+- `:too_many_wild`, if more than a tenth of the readings are wild.
+- `:trail_too_short(least)`, if that jitter can't be reached, but the same call without `max_trail` would succeed. Raise `max_trail`, or ask for `least`.
+- `:out_of_reach(least)`, if the recording is too short or unsteady to support that jitter. Record for longer, or ask for `least`.
+
+In both of the last two, `least` is for your settings, with any `max_trail`.
 
 On a screen that reports whole pixels, the noise is a rare flicker to the next pixel. The suggested gain is low enough to smooth that too: the fastest moment of the recording at most doubles the cutoff. There are two limits:
 - A recording can't tell a flicker from a stray reading that isn't held, so either lowers the gain, and the pointer then lags more in fast movement.
@@ -125,6 +132,7 @@ A *replay* gives the recording to a real Filter that has the suggested settings,
 - A recording refuses samples by the same rules as a filter, and keeps each one that it accepts, unchanged and in order.
 - `calibrate` fails with `:too_few_samples` exactly when there are fewer than two, and with `:interrupted` exactly when an interval is longer than `max_gap`.
 - Otherwise it fails with `:too_many_wild` exactly when more than a tenth of the readings are more than `max_jump` from the median point. `wild_readings` is how many are. Finding the median point is only tested.
+- It only fails with `:trail_too_short` if the same call without `max_trail` succeeds, and with `:out_of_reach` if that call does so too (proved.stet).
 - Suggested settings keep your `max_gap`, `max_jump`, `max_trail` and `velocity_cutoff`.
 - Their time constant at rest, which is 1 / (2π × `rest_cutoff`) seconds, is at most a tenth of the recording, give or take rounding.
 - The reported jitter is never less than the replay's. Finding the resting point, without the wild readings, is only tested.

@@ -43,6 +43,7 @@ pub type CalibrationError =
   | interrupted  // The recording has a gap that would restart the filter.
   | too_many_wild  // Over a tenth of the readings are more than `max_jump` from the median point.
   | out_of_reach(F64)  // Holds the least jitter that `calibrate` accepts for this recording.
+  | trail_too_short(F64)  // The same, but the call would succeed without `max_trail`.
 
 CalibrationError is Shown {
   fn text(self) -> Text {
@@ -51,6 +52,7 @@ CalibrationError is Shown {
       :interrupted => "the recording has a gap that's longer than max_gap"
       :too_many_wild => "over a tenth of the readings are more than max_jump from the median point"
       :out_of_reach(least) => "the recording is too short or unsteady for a jitter below {least}"
+      :trail_too_short(least) => "max_trail is too near the noise for a jitter below {least}"
     }
   }
 }
@@ -122,6 +124,7 @@ pub fn Recording.calibrate(self, max_jitter: Jitter, base: Settings = Settings {
     fails CalibrationError {
   spec resting_point = @center(@find_wild(base.max_jump))
   spec wild_count = @wild_count(base.max_jump)
+  spec without_trail = Settings { ..base, max_trail: none }
   spec is_interrupted = any i in 1..@samples.size {
     @samples[i].time.micros() > @samples[i - 1].time.micros() + base.max_gap.micros()
   }
@@ -132,6 +135,13 @@ pub fn Recording.calibrate(self, max_jitter: Jitter, base: Settings = Settings {
     == (@samples.size >= 2 and not is_interrupted and 10 * wild_count > @samples.size)
   claim if succeeds { result.wild_readings == wild_count }
   claim if fails :out_of_reach(least) { not (least <= max_jitter) }
+  claim if fails :trail_too_short(least) { not (least <= max_jitter) }
+  claim if @samples.size >= 2 and not is_interrupted and 10 * wild_count <= @samples.size {
+    succeeds == (@search(max_jitter, @rest(base), base).jitter <= max_jitter)
+      and (fails :trail_too_short(_))
+        == (fails and @search(max_jitter, @rest(without_trail), without_trail).jitter <= max_jitter)
+  }
+
   claim if succeeds {
     @replay(resting_point, result.settings).jitter <= result.jitter <= max_jitter
   }
@@ -172,18 +182,31 @@ pub fn Recording.calibrate(self, max_jitter: Jitter, base: Settings = Settings {
   if @samples.size < 2 { fail CalibrationError.too_few_samples }
   if @has_gap(base.max_gap) { fail CalibrationError.interrupted }
 
-  is_wild = @find_wild(base.max_jump)
-  wild_readings = is_wild.count(wild => wild)
-  if readings_per_wild * wild_readings > @samples.size { fail CalibrationError.too_many_wild }
+  rest = @rest(base)
+  if readings_per_wild * rest.wild_readings > @samples.size { fail CalibrationError.too_many_wild }
+
+  best = @search(max_jitter, rest, base)
+  if best.jitter <= max_jitter { return best }
+
+  unlimited = Settings { ..base, max_trail: none }
+  if base.max_trail is not none
+      and @search(max_jitter, @rest(unlimited), unlimited).jitter <= max_jitter {
+    fail CalibrationError.trail_too_short(best.jitter)
+  }
+
+  fail CalibrationError.out_of_reach(best.jitter)
+}
+
+// Returns the trial with the least lag that's steady enough, or the steadiest if none is.
+fn Recording.search(self, max_jitter: Jitter, rest: Rest, base: Settings) -> Calibration {
+  proved require @samples.size >= 2 and @is_point(rest.center)
+
+  claim result.wild_readings == rest.wild_readings
+  claim result.jitter.is_nan() or @replay(rest.center, result.settings).jitter <= result.jitter
+  claim spans_ten(@duration().float_seconds(), result.settings.rest_cutoff)
+  claim suits(result.settings, rest.speeds) and keeps_others(result.settings, base)
 
   seconds = @duration().float_seconds()
-  center = @center(is_wild)
-  noise = @noise_around(center, is_wild)
-
-  // The velocity, and so what's held, doesn't depend on the settings that are chosen here. So every
-  // trial has the same resting speeds.
-  rest = Rest { center, noise, wild_readings, speeds: @resting_speeds(center, base) }
-
   highest = low_pass.cutoff_for(@shortest_interval().float_seconds() * least_time_constant)
   lowest = low_pass.cutoff_for(seconds / time_constants_needed)
   proof ends_are_tried(@shortest_interval().float_seconds(), seconds)
@@ -192,18 +215,16 @@ pub fn Recording.calibrate(self, max_jitter: Jitter, base: Settings = Settings {
 
   // More smoothing isn't always steadier. It stops averaging a batch of samples, for one. So step
   // down to the first cutoff that's steady enough, and only bisect that last step.
-  var low = highest, high = highest, least = best.jitter
+  var low = highest, high = highest
   while not (best.jitter <= max_jitter) {
-    invariant best.jitter <= max_jitter or not (least <= max_jitter)
-
     // The prover can find this by itself, but takes a minute longer.
     invariant suits(best.settings, rest.speeds) and keeps_others(best.settings, base)
 
-    if low <= lowest { fail CalibrationError.out_of_reach(least) }
+    if low <= lowest { return best }
     high = low
     low = max(cutoff_step * low, lowest)
-    best = @try_cutoff(low, rest, base)
-    least = min(least, best.jitter)
+    trial = @try_cutoff(low, rest, base)
+    if trial.jitter < best.jitter { best = trial }
   }
 
   for step in 0..search_steps {
@@ -228,6 +249,25 @@ pub fn Recording.calibrate(self, max_jitter: Jitter, base: Settings = Settings {
 // What a recording shows: its resting point and its noise, how many readings those leave out, and
 // the speeds that a filter sees in it.
 type Rest { center: List<F64>, noise: F64, wild_readings: Size, speeds: Speeds }
+
+// The velocity, and so what's held, doesn't depend on the settings that calibration chooses. So
+// every trial has the resting speeds that are measured here.
+fn Recording.rest(self, base: Settings) -> Rest {
+  proved require @samples.size >= 2
+
+  claim identical(result.center, @center(@find_wild(base.max_jump))) and @is_point(result.center)
+  claim result.wild_readings == @wild_count(base.max_jump)
+  claim identical(result.speeds, @resting_speeds(result.center, base))
+
+  is_wild = @find_wild(base.max_jump)
+  center = @center(is_wild)
+  Rest {
+    center,
+    noise: @noise_around(center, is_wild),
+    wild_readings: is_wild.count(wild => wild),
+    speeds: @resting_speeds(center, base),
+  }
+}
 
 // The mean and the highest of the speeds that a settled filter sees over a recording.
 type Speeds { mean: F64, peak: F64 }

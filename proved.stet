@@ -165,11 +165,16 @@ pub proof fn faster_is_smoothed_less(settings: Settings, seconds: F64, slow: F64
   )
 }
 
-// The recording is only blamed for a jitter that the same call without `max_trail` can't reach.
+// The recording is only blamed for a jitter that the same call without `max_trail` can't reach, and
+// `max_trail` is only blamed for one that it can.
 pub proof fn blames_the_cause(recording: Recording, max_jitter: Jitter, base: Settings) {
   spec unlimited = Settings { ..base, max_trail: none }
 
   claim if recording.calibrate(max_jitter, base) fails :out_of_reach(_) {
     recording.calibrate(max_jitter, unlimited) fails :out_of_reach(_)
+  }
+
+  claim if recording.calibrate(max_jitter, base) fails :trail_too_short(_) {
+    recording.calibrate(max_jitter, unlimited) succeeds
   }
 }

@@ -266,14 +266,7 @@ test "if an allowed cutoff is steady enough by 1%, calibration finds as little l
   }
 
   recording = glitchy_recording(seed, count, if is_batched { 4 } else { 1 }, glitches)
-  is_wild = recording.find_wild(base.max_jump)
-  center = recording.center(is_wild)
-  rest = Rest {
-    center,
-    noise: recording.noise_around(center, is_wild),
-    wild_readings: is_wild.count(wild => wild),
-    speeds: recording.resting_speeds(center, base),
-  }
+  rest = recording.rest(base)
 
   // The time constants go from a tenth of the recording to a hundredth of its shortest interval.
   lowest = 10.0 / (tau * recording.duration().float_seconds())

@@ -173,7 +173,8 @@ test "suggested settings suit the recording, in any dimension and from any base"
   // The targets go from about the noise down to a third of it.
   var target = rest.spread(rest.readings) * (1.05 - F64(share) / 350.0) * rest.unit
   recording = rest.recording()
-  calibration = recording.calibrate(target, base) catch :out_of_reach(least) {
+  calibration = recording.calibrate(target, base) catch :out_of_reach(least)
+      | :trail_too_short(least) {
     expect least > target
     target = least
     recording.calibrate(least, base)

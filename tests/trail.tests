@@ -150,7 +150,7 @@ test "calibration keeps the caller's max_trail, and never chooses one" {
 
 test "noise that drags the pointer about counts against the settings" {
   // The readings are 0.5 from the resting point, so the position can't be nearer to it than 0.4.
-  expect flickering().calibrate(0.2, Settings { max_trail: 0.1 }) fails :out_of_reach(least)
+  expect flickering().calibrate(0.2, Settings { max_trail: 0.1 }) fails :trail_too_short(least)
     and is_about(least, 0.4)
 }
 
@@ -158,4 +158,15 @@ test "a max_trail that's too short is blamed, and the recording isn't" {
   var message = ""
   _ = flickering().calibrate(0.2, Settings { max_trail: 0.25 }) catch e { message = "{e}" }
   expect message.starts_with("max_trail is too near the noise for a jitter below 0.25")
+}
+
+test "either failure offers the least jitter with the caller's max_trail" {
+  (recording, base) = (flickering(), Settings { max_trail: 0.25 })
+  var least = 0.0
+  _ = recording.calibrate(0.2, base) catch :trail_too_short(jitter) { least = jitter }
+  expect is_about(least, 0.2513)
+  expect recording.calibrate(least, base).settings.max_trail == 0.25
+
+  expect recording.calibrate(0.01, base) fails :out_of_reach(jitter) and jitter == least
+  expect recording.calibrate(0.01) fails :out_of_reach(unlimited) and is_about(unlimited, 0.07167)
 }
