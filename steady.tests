@@ -266,12 +266,17 @@ test "if an allowed cutoff is steady enough by 1%, calibration finds as little l
   }
 
   recording = glitchy_recording(seed, count, if is_batched { 4 } else { 1 }, glitches)
+  expect_no_cutoff_missed(recording, base, 60, seed)
+}
+
+// Compares calibration with a trial of each of `count` cutoffs. The seed picks one more to ask for.
+fn expect_no_cutoff_missed(recording: Recording, base: Settings, count: Size, seed: Int) {
   rest = recording.rest(base)
 
   // The time constants go from a tenth of the recording to a hundredth of its shortest interval.
   lowest = 10.0 / (tau * recording.duration().float_seconds())
   highest = 100.0 / (tau * recording.shortest_interval().float_seconds())
-  cutoffs = List.filled_by(60, i => lowest * (highest / lowest).pow(F64(i) / 60.0))
+  cutoffs = List.filled_by(count, i => lowest * (highest / lowest).pow(F64(i) / F64(count)))
   trials = cutoffs.map(cutoff => recording.try_cutoff(cutoff, rest, base))
 
   var least = 0.0
@@ -287,4 +292,41 @@ test "if an allowed cutoff is steady enough by 1%, calibration finds as little l
         <= trial.rest_lag_seconds
     }
   }
+}
+
+// Draws a quiet recording with a few strays and stalls, and settings with which those cause pulls,
+// holds and restarts. More smoothing makes their effects last, so the jitter has sharp dips.
+fn eventful(seed: Int) -> (Recording, Settings) {
+  var rng = random.new(seed)
+  (count, dimensions) = (40 + rng.below(600), 1 + rng.below(3))
+  noise = [0.0, 0.03, 0.3][rng.below(3)]
+  var readings = List.filled_by(count, _ => List.filled_by(dimensions, _ => noise * rng.normal()))
+  is_even = rng.below(3) > 0
+  var intervals = List.filled_by(count, _ => if is_even { 8ms } else { (1 << rng.below(15)) * 1us })
+  for _ in 0..1 + rng.below(4) {
+    at = rng.below(count)
+    readings[at][rng.below(dimensions)] = [-6.0, 6.0, 6.0, 300.0][rng.below(4)]
+    if rng.below(2) == 0 { intervals[at] = 20ms }
+  }
+
+  var recording = Recording.new(dimensions), time = 0s
+  for i, reading in readings {
+    recording.add(time, reading)
+    time += intervals[i]
+  }
+
+  base = Settings {
+    velocity_cutoff: F64(10).pow(3.0 * rng.float() - 1.0),
+    max_gap: 20ms,
+    max_jump: if rng.below(4) > 0 { 10.0 } else { none },
+    max_trail: if rng.below(4) > 0 { Distance.of(6.0 - 6.0 * rng.float().powi(3)) } else { none },
+  }
+
+  (recording, base)
+}
+
+test "no pull, hold or restart hides a cutoff that's steady enough by 1%" (seed: Int) {
+  set_time_limit(120s)
+  (recording, base) = eventful(seed)
+  expect_no_cutoff_missed(recording, base, 500, seed)
 }
