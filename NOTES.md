@@ -17,6 +17,7 @@
 11. Without `max_jump`, no reading is far, held or wild.
 12. With `max_trail`, the position is never further than that from a reading that has just been followed, give or take rounding.
 13. Without `max_trail`, nothing is pulled, and every answer is exactly what smoothing alone gives.
+14. Calibration never refuses a jitter that an allowed cutoff meets with 1% to spare, unless the recording has too few samples, is interrupted or has too many wild readings.
 
 ## Other rules
 - A sample that's wrong in several ways is refused for its time first, then its size, then its coordinates.
@@ -35,9 +36,9 @@
 - The resting point is the mean of the readings that aren't wild. A settled filter has the caller's `max_jump` and `max_trail`, and is given the whole recording, with the resting point in place of the first reading. The resting speeds are those that it sees at the other samples, with the caller's `velocity_cutoff`, counting every axis. Its held samples count toward those and the jitter like any other. A new filter that's given the recording itself can show two or three times the desired jitter, if that's near the least on offer.
 - The highest resting speed also counts the first reading, and the mean doesn't. Its speed is what a new filter with the caller's settings reports when it's given the resting point and then that reading, at the times of the first two samples. That's zero if it's held.
 - Noise below about 1e-150 may count as zero, and calibration then reports no jitter and suggests no smoothing. So may a distance or a speed that small, in judging what's far, wild or pulled.
-- Calibration never suggests a time constant longer than a tenth of the recording.
+- Calibration only suggests an allowed cutoff, which is one whose time constant is from a hundredth of the shortest interval to a tenth of the recording.
 - Calibration never promises less jitter than white noise would leave at the recording's intervals, if it were as large as the noise of the readings that aren't wild, even if the recording did better.
 - The suggested gain is the largest with which the mean resting speed raises the cutoff by at most a quarter, and the highest at most doubles it. So the mean alone decides, unless the highest is more than four times the mean. The gain is 0 if the mean is 0. That goes for every suggestion, and for the settings behind `least`.
 - The lag at rest and the allowance for white noise come from the cutoff at the mean resting speed. Both are for smoothing alone, with no pulls.
 - A pointer that's already steady enough gets next to no smoothing: a lag of at most about a hundredth of its shortest sample interval. That's so whenever the desired jitter is 2% or more above the recording's noise, and nothing is wild or held.
-- Calibration suggests the least smoothing that's steady enough, even where more smoothing would be less steady. It tries cutoffs 10% apart, so it can pass over one that's steady enough by less than about 1%. The `least` in `:out_of_reach` is the best of those that it tried.
+- Calibration suggests the least smoothing that's steady enough, even where more smoothing would be less steady. Whatever the caller's settings, it only passes over a cutoff that's steady enough by less than 1%, and `least` is at most 1% above the best that an allowed cutoff gives.

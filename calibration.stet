@@ -214,19 +214,35 @@ fn Recording.search(self, max_jitter: Jitter, rest: Rest, base: Settings) -> Cal
   if best.jitter <= max_jitter { return best }
 
   // More smoothing isn't always steadier. It stops averaging a batch of samples, for one. So step
-  // down to the first cutoff that's steady enough, and only bisect that last step.
-  var low = highest, high = highest
-  while not (best.jitter <= max_jitter) {
+  // down to the first cutoff that's steady enough.
+  var cutoff = highest
+  while not (best.jitter <= max_jitter) and cutoff > lowest {
     // The prover can find this by itself, but takes a minute longer.
     invariant suits(best.settings, rest.speeds) and keeps_others(best.settings, base)
 
-    if low <= lowest { return best }
-    high = low
-    low = max(cutoff_step * low, lowest)
-    trial = @try_cutoff(low, rest, base)
+    cutoff = max(cutoff_step * cutoff, lowest)
+    trial = @try_cutoff(cutoff, rest, base)
     if trial.jitter < best.jitter { best = trial }
   }
 
+  // Those steps may have passed over a dip. Finding the steadiest doesn't depend on `max_jitter`,
+  // so a second call that asks for its jitter succeeds.
+  survey = @survey(rest, base)
+  if not (best.jitter <= max_jitter) {
+    dip = survey.steadiest(Span { low: lowest, high: highest }, best.jitter) else return best
+    trial = @try_cutoff(dip, rest, base)
+    if trial.jitter < best.jitter { best = trial }
+    if not (best.jitter <= max_jitter) { return best }
+  }
+
+  quicker = Span { low: best.settings.rest_cutoff, high: highest }
+  if survey.first_under(quicker, max_jitter) is some(dip) {
+    trial = @try_cutoff(dip, rest, base)
+    if trial.jitter <= max_jitter { best = trial }
+  }
+
+  // Bisect the step above, to remove the smoothing that isn't needed.
+  var low: F64 = best.settings.rest_cutoff, high = min(low / cutoff_step, highest)
   for step in 0..search_steps {
     // Neither end goes below the lowest cutoff by more than rounding.
     invariant is_tried(low, seconds, step) and is_tried(high, seconds, step)
@@ -303,6 +319,9 @@ fn Speeds.gain_for(self, cutoff: F64) -> F64 {
   }
 }
 
+// Returns what the mean speed raises a cutoff to, with that gain.
+fn Speeds.at_rest(self, cutoff: F64) -> F64 { cutoff + @gain_for(cutoff) * @mean }
+
 fn Recording.has_gap(self, limit: Duration) -> Bool {
   for i in 1..@samples.size {
     if samples.is_gap(@samples[i - 1].time, @samples[i].time, limit) { return true }
@@ -325,6 +344,7 @@ fn Recording.shortest_interval(self) -> Duration {
 }
 
 // Chooses the gain that suits a cutoff, and works out how the two would do at rest.
+// `Survey.floor` has to measure the jitter in the same way.
 fn Recording.try_cutoff(self, cutoff: F64, rest: Rest, base: Settings) -> Calibration {
   proved require @duration() > 0s and 1e-14 <= cutoff <= 1e8
   proved require spans_ten(@duration().float_seconds(), cutoff)
@@ -341,12 +361,10 @@ fn Recording.try_cutoff(self, cutoff: F64, rest: Rest, base: Settings) -> Calibr
     speed_gain: Gain.of(gain) else panic("a square root is either zero or far from it"),
   }
 
-  cutoff_at_rest = cutoff + gain * rest.speeds.mean
-  lag = low_pass.time_constant(cutoff_at_rest)
+  cutoff_at_rest = rest.speeds.at_rest(cutoff)
 
-  // A replay catches slow noise, such as a hand's tremor. It measures from a center that was fitted
-  // to the same readings, which hides about this share of the squared jitter.
-  hidden = 2.0 * lag / @duration().float_seconds()
+  // A replay catches slow noise, such as a hand's tremor.
+  hidden = @hidden_share(cutoff_at_rest)
   replayed = @replay(rest.center, settings).jitter / (1.0 - hidden).sqrt()
   prove if not hidden.is_nan() and not replayed.is_nan() {
     @replay(rest.center, settings).jitter <= replayed
@@ -357,23 +375,33 @@ fn Recording.try_cutoff(self, cutoff: F64, rest: Rest, base: Settings) -> Calibr
   }
 
   // A short replay can be steady by luck, so expect no better than on white noise of the same size.
-  on_white_noise = rest.noise * @white_noise_left(cutoff_at_rest)
+  on_white_noise =
+    rest.noise * @white_noise_left(Span { low: cutoff_at_rest, high: cutoff_at_rest })
   Calibration {
     settings,
     jitter: max(replayed, on_white_noise),
-    rest_lag_seconds: lag,
+    rest_lag_seconds: low_pass.time_constant(cutoff_at_rest),
     wild_readings: rest.wild_readings,
   }
 }
 
+// A replay measures from a center that was fitted to the same readings, which hides about this
+// share of the squared jitter.
+fn Recording.hidden_share(self, cutoff: F64) -> F64 {
+  2.0 * low_pass.time_constant(cutoff) / @duration().float_seconds()
+}
+
 // Returns the share of white noise that gets through a settled filter with a fixed cutoff, if the
 // recording's intervals repeat. Uneven ones let more through, since a few readings weigh the most.
-fn Recording.white_noise_left(self, cutoff: F64) -> F64 {
+// For a span of more than one cutoff, it returns a floor under their shares.
+fn Recording.white_noise_left(self, cutoffs: Span) -> F64 {
   // The output's variance is `added` by the readings so far, plus `kept` times what it began with.
   var added = 0.0, kept = 1.0, total_added = 0.0, total_kept = 0.0
   for i in 1..@samples.size {
-    weight = low_pass.weight((@samples[i].time - @samples[i - 1].time).float_seconds(), cutoff)
-    decay = (1.0 - weight) * (1.0 - weight)
+    seconds = (@samples[i].time - @samples[i - 1].time).float_seconds()
+    weight = low_pass.weight(seconds, cutoffs.low)
+    left = 1.0 - low_pass.weight(seconds, cutoffs.high)
+    decay = left * left
     added = decay * added + weight * weight
     kept *= decay
     total_added += added

@@ -4,7 +4,8 @@
 
 pub module
 
-part calibration, calibration_terms, proofs/gain, proofs/held, proofs/search, proofs/trail
+part calibration, calibration_survey, calibration_terms
+part proofs/gain, proofs/held, proofs/search, proofs/trail
 
 must only panic explicitly
 

@@ -330,3 +330,23 @@ test "no pull, hold or restart hides a cutoff that's steady enough by 1%" (seed:
   (recording, base) = eventful(seed)
   expect_no_cutoff_missed(recording, base, 500, seed)
 }
+
+test "a span's floor is under each trial in it, and one cutoff's is its trial's jitter" (
+  seed: Int,
+) {
+  (recording, base) = eventful(seed)
+  rest = recording.rest(base)
+  survey = recording.survey(rest, base)
+  lowest = 10.0 / (tau * recording.duration().float_seconds())
+  var rng = random.new(seed)
+  for width in [1.001, 1.01, 1.1, 2.0, 100.0] {
+    low = lowest * F64(1000).pow(rng.float().powi(2))
+    floor = survey.floor(Span { low, high: low * width })
+    for eighths in 0..=8 {
+      cutoff = low * width.pow(F64(eighths) / 8.0)
+      jitter = recording.try_cutoff(cutoff, rest, base).jitter
+      expect floor <= jitter * (1.0 + 1e-9)
+      expect survey.jitter_at(cutoff).is_near(jitter, 1e-9 * jitter)
+    }
+  }
+}
