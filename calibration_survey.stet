@@ -53,12 +53,15 @@ fn Recording.survey(self, rest: Rest, base: Settings) -> Survey {
 
 // Returns the steadiest cutoff to within 1%, or none if `to_beat` is already that near its jitter.
 fn Survey.steadiest(self, allowed: Span, to_beat: F64) -> F64? {
-  proved require allowed.low > 0.0
+  proved require 1e-14 <= allowed.low and 1e-14 <= allowed.high <= 1e8
 
   claim if result is some(cutoff) { allowed.low <= cutoff <= allowed.high }
 
   var found: F64? = none, left = allowed, least = to_beat
   while @first_under(left, least) is some(cutoff) {
+    invariant left.low == allowed.low and 1e-14 <= left.high <= allowed.high
+    invariant if found is some(last) { allowed.low <= last <= allowed.high }
+
     found = cutoff
     left.high = cutoff
     least = @jitter_at(cutoff)
@@ -70,12 +73,14 @@ fn Survey.steadiest(self, allowed: Span, to_beat: F64) -> F64? {
 // Steps down through the span to a cutoff with less than this jitter. It passes over none that
 // beats it by 1%.
 fn Survey.first_under(self, allowed: Span, jitter: F64) -> F64? {
-  proved require allowed.low > 0.0
+  proved require 1e-14 <= allowed.low and 1e-14 <= allowed.high <= 1e8
 
   claim if result is some(cutoff) { allowed.low <= cutoff <= allowed.high }
 
   var high = allowed.high, stride = 0.1
   while high > allowed.low {
+    invariant high <= allowed.high and stride >= 0.0
+
     low = max(high / (1.0 + stride), allowed.low)
     may_hide_one = worth_finding * @floor(Span { low, high }) < jitter
     if not may_hide_one or stride < least_stride {
