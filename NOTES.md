@@ -1,7 +1,7 @@
 # Notes
 
 ## Open questions
-- Should `max_trail` apply to a reading that `max_jump` holds? The ticket says that the pointer never trails the reading by more than `max_trail`, but pulling it toward a held reading would follow the very glitch that rule 9 says leaves no trace. So a held reading doesn't pull, and rule 12 is about followed readings. With both settings, a fast start can trail by more for the sample that's held.
+None.
 
 ## Rules that must always hold
 1. The pointer never overshoots: each smoothed coordinate lies between its previous output and the new reading.
@@ -28,7 +28,7 @@
 - If samples are more than half of `max_gap` apart, holds and restarts may take turns, and the velocity then stays zero. So rules 5 and 6 are about movement between restarts.
 - If smoothing leaves the position more than `max_trail` from a followed reading, counting every axis, it's pulled straight toward the reading until it's that far away. The next sample is smoothed from there. A pull doesn't change the velocity, the cutoff or what's held.
 - A pull shortens the lag in the same proportion as the distance to the reading, which keeps it the true delay (rule 6).
-- A held reading never moves the position, even if `max_trail` was set or lowered just before it.
+- A held reading never pulls the position, even if `max_trail` was set or lowered just before it.
 - A recorded reading is wild if it's more than `max_jump` from the median point, which is each axis's median, or the mean of the middle two. Calibration's resting point and noise leave out the wild readings, but `noise()` counts them.
 - Calibration keeps the caller's `max_jump`. It fails with `:too_many_wild` if more than a tenth of the readings are wild, which ranks after `:too_few_samples` and `:interrupted`, and before `:trail_too_short` and `:out_of_reach`. `:interrupted` goes by the intervals between all the samples, wild or not.
 - Calibration keeps the caller's `max_trail`, and never chooses one. Pulls on the recording count toward the jitter.

@@ -36,7 +36,7 @@ If you want whole pixels, round the position, and don't truncate it. It can rest
 | `velocity_cutoff` | 3 Hz | Smooths the velocity. Raise it to notice starts and stops sooner. |
 | `max_gap` | `250ms` | After a longer gap since the last followed reading, the output restarts at the new one. |
 | `max_jump` | none | Ignores a lone reading that jumps further than this. See "Ignoring a wild reading". |
-| `max_trail` | none | Keeps the position within this distance of the reading. See "Limiting the trail". |
+| `max_trail` | none | Keeps the position within this distance of each followed reading. See "Limiting the trail". |
 
 Cutoffs, the gap, the jump and the trail must be positive, the gain can't be negative, and all must be finite. Breaking that panics, as does asking for fewer than one dimension, or for a jitter that's negative or a NaN. So pass a number from outside through `Hertz.of`, `Gain.of`, `Gap.of`, `Distance.of`, `Dimensions.of` or `Jitter.of`, which return none instead. Check for that before you assign to `max_jump` or `max_trail`, where none turns it off.
 
@@ -47,9 +47,11 @@ Some devices now and then report one reading that's far from the pointer. The fi
 
 A reading is *far* if its distance from the last followed reading is more than `max_jump` + 2 × speed × seconds, with the latest estimate's speed and the seconds since that reading. A far reading is *held*, unless the one before it was far too. The position and the velocity then stay as they were, and the lag grows by the time that has passed. Every other reading is *followed*, just as if the held ones had never come.
 
-**Choose `max_jump` well above the steps that noise makes at rest, and below the smallest glitch that you want ignored.** Six times the `noise()` of a recording without glitches is a fair floor, or two pixels on a screen that reports whole ones. Then try some quick flicks, and watch `is_held`. A start whose first step is longer than `max_jump` costs one sample, or occasionally more if the intervals are very uneven, so raise it if that comes too often.
+**Choose `max_jump` well above the steps that noise makes at rest, and below the smallest glitch that you want ignored.** Six times the `noise()` of a recording without glitches is a fair floor, or two pixels on a screen that reports whole ones. Then try some quick flicks, and watch `is_held`. Nothing is held in a stroke whose every step, from one reading to the next, is within `max_jump`. So raise it if real movement is held too often.
 
-It has limits:
+A reading can't show whether it's a glitch or a real movement, so this has limits:
+- **Real movement can be held again and again,** though never twice in a row. A start whose first step is longer than `max_jump` costs one sample, and can cost several, even at even intervals. With a `max_jump` of 2, a screen that reports whole pixels every 1 ms, and a start at 2500 px/s, samples 1, 5, 9 and 13 are held, counting from 0. With 3, none is.
+- **Holds can recur all through a stroke,** as when it turns sharply, or the device repeats readings or stamps them in batches. With a `max_jump` of 10, steps of 16 px that are stamped in pairs, 0.1 ms apart, every 16 ms, have 49 of 100 held.
 - Of several wild readings in a row, only the first is held.
 - A glitch can get through in fast movement, when a reading may be further off, and at a restart, whose reading is never far.
 - A real jump doesn't show until another sample comes. If your device only reports changes, that can be a long time.
@@ -62,7 +64,9 @@ If smoothing would leave the position further than that from the reading, counti
 
 **Keep `max_trail` well above the noise, since noise that's larger drags the pointer about.** Four times a recording's `noise()` is a fair floor, or two pixels on a screen that reports whole ones.
 
-A glitch that's followed drags the pointer too, to within `max_trail` of itself, so set `max_jump` if your device has them. A reading that's held doesn't pull. So with both settings, a fast start trails by more than `max_trail` at the sample that's held, and so does a stroke that ends on one.
+A glitch that's followed drags the pointer too, to within `max_trail` of itself, so set `max_jump` if your device has them.
+
+**`max_trail` is about followed readings, since one that's held doesn't pull.** So with both settings, the position can trail by more at any held sample, and those can recur all through a stroke, or end it. With a `max_trail` of 2, the paired steps above trail by up to 18 px.
 
 ## Calibrating
 Record two or three seconds while the pointer is held still, and say how much jitter you'll accept. Jitter is the root mean square distance from the resting point.

@@ -193,3 +193,30 @@ test "in steady movement the lag is the true delay, for held readings too" {
     time += [3ms, 20ms, 1us, 8ms][i % 4]
   }
 }
+
+// README.md gives this as a limit.
+test "one start can cost several samples, even at even intervals" {
+  var tight = Filter.new(2, Settings { max_jump: 2.0 })
+  var loose = Filter.new(2, Settings { max_jump: 3.0 })
+  for i in 0..100 {
+    reading = [(2.5 * F64(i)).ceil(), 0.0]
+    expect tight.update(i * 1ms, reading).is_held == (i is 1 | 5 | 9 | 13)
+    expect not loose.update(i * 1ms, reading).is_held
+  }
+}
+
+// README.md gives this as the way to avoid that.
+test "nothing is held if no step is longer than max_jump, at any intervals" (
+  settings: Settings,
+  steps: List<(u16, i8, i8)>,
+) {
+  longest = steps.map(((_, x, y)) => (F64(x).powi(2) + F64(y).powi(2)).sqrt()).max() else 0.0
+  var filter =
+    Filter.new(2, Settings { ..settings, max_gap: 60ms, max_jump: steady.Distance.of(longest) })
+  var time = 0s, reading = [0.0, 0.0]
+  for (micros, x, y) in steps {
+    time += (Int(micros) + 1) * 1us
+    reading = [reading[0] + F64(x), reading[1] + F64(y)]
+    expect not filter.update(time, reading).is_held
+  }
+}

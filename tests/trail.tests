@@ -86,7 +86,6 @@ test "in steady movement the lag is the true delay, pulled or not, at any sample
   expect lag.is_near(0.002, 1e-12)
 }
 
-// NOTES.md has a question about this.
 test "a held reading doesn't pull the position, and the next one that's followed does" {
   var filter = at_origin(Settings { ..short_trail, max_jump: 10.0 })
   held = filter.update(8ms, [30.0, 40.0])
@@ -95,6 +94,18 @@ test "a held reading doesn't pull the position, and the next one that's followed
   var after_glitch = copy filter
   expect after_glitch.update(16ms, [1.0, 0.0]) == at_origin().update(16ms, [1.0, 0.0])
   expect is_at(filter.update(16ms, [60.0, 80.0]), [58.8, 78.4])
+}
+
+// README.md gives this as a limit.
+test "holds can recur all through a stroke, and the position then trails by more than max_trail" {
+  var filter = Filter.new(1, Settings { ..short_trail, max_jump: 10.0 }), trails = List<F64>()
+  for i in 0..100 {
+    x = 16.0 * F64(i)
+    estimate = filter.update((i / 2) * 16ms + (i % 2) * 100us, [x])
+    if estimate.is_held { trails.push(x - estimate.position[0]) }
+  }
+
+  expect trails.size == 49 and trails.max() is some(longest) and is_about(longest, 18.0)
 }
 
 test "a held reading keeps the position, even if max_trail has just been set" {
