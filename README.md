@@ -52,6 +52,7 @@ A reading is *far* if its distance from the last followed reading is more than `
 A reading can't show whether it's a glitch or a real movement, so this has limits:
 - **Real movement can be held again and again,** though never twice in a row. A start whose first step is longer than `max_jump` costs one sample, and can cost several, even at even intervals. With a `max_jump` of 2, a screen that reports whole pixels every 1 ms, and a start at 2500 px/s, samples 1, 5, 9 and 13 are held, counting from 0. With 3, none is.
 - **Holds can recur all through a stroke,** as when it turns sharply, or the device repeats readings or stamps them in batches. With a `max_jump` of 10, steps of 16 px that are stamped in pairs, 0.1 ms apart, every 16 ms, have 49 of 100 held.
+- **A lone glitch soon after a fast start gets through, however far it is.** Real readings are far until the speed has caught up, and the reading after a far one is always followed. With a `max_jump` of 10 and steps of 24 px every 8 ms, that lets in a glitch at sample 2, 3 or 4. One of 300 px at sample 3 throws the pointer 251 px off its line. The same goes for a glitch just after any hold. So lowering `max_jump` can let in a glitch that a higher one would hold.
 - Of several wild readings in a row, only the first is held.
 - A glitch can get through in fast movement, when a reading may be further off, and at a restart, whose reading is never far.
 - A real jump doesn't show until another sample comes. If your device only reports changes, that can be a long time.

@@ -220,3 +220,17 @@ test "nothing is held if no step is longer than max_jump, at any intervals" (
     expect not filter.update(time, reading).is_held
   }
 }
+
+// Moves at 3000 px/s from the start. One sample is off the line by `stray`.
+fn start_with_glitch(at: Int, stray: F64) -> List<Estimate> {
+  run(List.filled_by(30, i => [24.0 * F64(i), if i == at { stray } else { 0.0 }]))
+}
+
+// README.md gives this as a limit.
+test "a lone glitch soon after a fast start gets through, however far it is" {
+  position = start_with_glitch(3, 300.0)[3].position
+  expect is_about(position[0], 64.91) and is_about(position[1], 250.7)
+
+  (at, stray) = (each(1..30), each(300.0, 1e40))
+  expect start_with_glitch(at, stray)[at].is_held == (at is not 2..=4)
+}
