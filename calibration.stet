@@ -250,6 +250,9 @@ fn Recording.search(self, max_jitter: Jitter, rest: Rest, base: Settings) -> Cal
 
     middle = (low * high).sqrt()
     proof middle_is_tried(low, high, seconds, step)
+
+    // Without this, the prover needs its longer search.
+    proof tried_spans_ten(middle, seconds, step + 1)
     trial = @try_cutoff(middle, rest, base)
     if trial.jitter <= max_jitter {
       best = trial

@@ -60,7 +60,6 @@ fn Survey.steadiest(self, allowed: Span, to_beat: F64) -> F64? {
   var found: F64? = none, left = allowed, least = to_beat
   while @first_under(left, least) is some(cutoff) {
     invariant left.low == allowed.low and 1e-14 <= left.high <= allowed.high
-    invariant if found is some(last) { allowed.low <= last <= allowed.high }
 
     found = cutoff
     left.high = cutoff

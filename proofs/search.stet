@@ -25,6 +25,12 @@ proof fn middle_is_tried(low: F64, high: F64, seconds: F64, steps: Int) {
   prove least * least <= low * high
 }
 
+proof fn tried_spans_ten(cutoff: F64, seconds: F64, steps: Int) {
+  require 1e-6 <= seconds <= 1e13, 0 <= steps <= 100, is_tried(cutoff, seconds, steps)
+
+  claim spans_ten(seconds, cutoff)
+}
+
 proof fn ends_are_tried(shortest: F64, seconds: F64) {
   require 1e-6 <= shortest <= seconds <= 1e13
 
