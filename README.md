@@ -107,6 +107,8 @@ It fails with the first of these that applies:
 
 In both of the last two, `least` is for your settings, with any `max_trail`.
 
+A `rest_cutoff` is *allowed* if its time constant is from a hundredth of the shortest interval to a tenth of the recording. Calibration never refuses a jitter that an allowed cutoff meets with 1% to spare. For 10,000 samples in two dimensions it usually takes under half a second, and the slowest recordings that were tried took about one.
+
 On a screen that reports whole pixels, the noise is a rare flicker to the next pixel. The suggested gain is low enough to smooth that too: the fastest moment of the recording at most doubles the cutoff. There are two limits:
 - A recording can't tell a flicker from a stray reading that isn't held, so either lowers the gain, and the pointer then lags more in fast movement.
 - A recording with few flickers doesn't show how often they come, so the jitter in use can be twice the desired one or more.
@@ -155,9 +157,10 @@ A *replay* gives the recording to a real Filter that has the suggested settings,
 - In steady movement, the velocity and the lag are the true ones, and the delay is the same at any sample rate that doesn't cause restarts. The tests compare those with exact answers, and with a separate model in up to seven dimensions.
 - The limit on the trail at sizes that its proof leaves out.
 - The defaults, and the value of the limit on coordinates.
-- That `calibrate` finds settings when there are some. No proof says that an `:out_of_reach` is right.
+- That `calibrate` finds settings when there are some. No proof says that a jitter that it refuses is really out of reach.
 - The rest of calibration, on generated recordings, most of them in up to five dimensions:
-  - It finds the cutoff with the least lag, unless that's steady enough by less than 1%. With `max_trail`, it has missed by 2% (REVIEWS.md).
+  - It finds the cutoff with the least lag, unless that's steady enough by less than 1%.
+  - `least` is at most 1% above the best that an allowed cutoff gives.
   - It allows for white noise at the recording's real intervals, and leaves wild readings out of that noise.
   - It accepts the `least` that it offers.
   - It hardly smooths a pointer that's already steady, if nothing is wild or held.

@@ -1,4 +1,5 @@
 # Reviews
+Each review is of the commit that it names. The bugs that these two list have since been mended, and README.md has today's limits.
 
 ## 2027-01-06, at 77892e5
 Two small bugs, both against what README.md or NOTES.md says. Nothing broke a rule of SPEC.md. Below, settings are the defaults unless they're given.
