@@ -50,7 +50,7 @@ A reading is *far* if its distance from the last followed reading is more than `
 **Choose `max_jump` well above the steps that noise makes at rest, and below the smallest glitch that you want ignored.** Six times the `noise()` of a recording without glitches is a fair floor, or two pixels on a screen that reports whole ones. Then try some quick flicks, and watch `is_held`. Nothing is held in a stroke whose every step, from one reading to the next, is within `max_jump`. So raise it if real movement is held too often.
 
 A reading can't show whether it's a glitch or a real movement, so this has limits:
-- **Real movement can be held again and again,** though never twice in a row. A start whose first step is longer than `max_jump` costs one sample, and can cost several, even at even intervals. With a `max_jump` of 2, a screen that reports whole pixels every 1 ms, and a start at 2500 px/s, samples 1, 5, 9 and 13 are held, counting from 0. With 3, none is.
+- **Real movement can be held again and again,** though never twice in a row. A start whose first step is longer than `max_jump` costs one sample, and can cost several, even at even intervals. Take a start at 2500 px/s, on a screen that reports whole pixels every 1 ms. A `max_jump` of 2 holds samples 1, 5, 9 and 13, counting from 0, and one of 3 holds none.
 - **Holds can recur all through a stroke,** as when it turns sharply, or the device repeats readings or stamps them in batches. With a `max_jump` of 10, steps of 16 px that are stamped in pairs, 0.1 ms apart, every 16 ms, have 49 of 100 held.
 - **A lone glitch soon after a fast start gets through, however far it is.** Real readings are far until the speed has caught up, and the reading after a far one is always followed. With a `max_jump` of 10 and steps of 24 px every 8 ms, that lets in a glitch at sample 2, 3 or 4. One of 300 px at sample 3 throws the pointer 251 px off its line. The same goes for a glitch just after any hold. So lowering `max_jump` can let in a glitch that a higher one would hold.
 - Of several wild readings in a row, only the first is held.
@@ -107,7 +107,7 @@ It fails with the first of these that applies:
 
 In both of the last two, `least` is for your settings, with any `max_trail`.
 
-A `rest_cutoff` is *allowed* if its time constant is from a hundredth of the shortest interval to a tenth of the recording. Calibration never refuses a jitter that an allowed cutoff meets with 1% to spare. For 10,000 samples in two dimensions it usually takes under half a second, and the slowest recordings that were tried took about one.
+A `rest_cutoff` is *allowed* if its time constant is from a hundredth of the shortest interval to a tenth of the recording. Calibration never refuses a jitter that an allowed cutoff meets with 1% to spare, give or take rounding. For 10,000 samples in two dimensions it usually takes under half a second, and the slowest recordings that were tried took about one.
 
 On a screen that reports whole pixels, the noise is a rare flicker to the next pixel. The suggested gain is low enough to smooth that too: the fastest moment of the recording at most doubles the cutoff. There are two limits:
 - A recording can't tell a flicker from a stray reading that isn't held, so either lowers the gain, and the pointer then lags more in fast movement.
@@ -155,6 +155,7 @@ A *replay* gives the recording to a real Filter that has the suggested settings,
 
 **Only tested**
 - In steady movement, the velocity and the lag are the true ones, and the delay is the same at any sample rate that doesn't cause restarts. The tests compare those with exact answers, and with a separate model in up to seven dimensions.
+- That nothing is held in a stroke whose every step is within `max_jump`.
 - The limit on the trail at sizes that its proof leaves out.
 - The defaults, and the value of the limit on coordinates.
 - That `calibrate` finds settings when there are some. No proof says that a jitter that it refuses is really out of reach.
