@@ -210,6 +210,9 @@ fn Recording.search(self, max_jitter: Jitter, rest: Rest, base: Settings) -> Cal
   highest = low_pass.cutoff_for(@shortest_interval().float_seconds() * least_time_constant)
   lowest = low_pass.cutoff_for(seconds / time_constants_needed)
   proof ends_are_tried(@shortest_interval().float_seconds(), seconds)
+
+  // Without this step before each trial, the prover needs its longer search.
+  proof tried_spans_ten(highest, seconds, 0)
   var best = @try_cutoff(highest, rest, base)
   if best.jitter <= max_jitter { return best }
 
@@ -219,8 +222,10 @@ fn Recording.search(self, max_jitter: Jitter, rest: Rest, base: Settings) -> Cal
   while not (best.jitter <= max_jitter) and cutoff > lowest {
     // The prover can find this by itself, but takes a minute longer.
     invariant suits(best.settings, rest.speeds) and keeps_others(best.settings, base)
+    invariant is_tried(cutoff, seconds, 0) and is_tried(best.settings.rest_cutoff, seconds, 0)
 
     cutoff = max(cutoff_step * cutoff, lowest)
+    proof tried_spans_ten(cutoff, seconds, 0)
     trial = @try_cutoff(cutoff, rest, base)
     if trial.jitter < best.jitter { best = trial }
   }
@@ -230,6 +235,7 @@ fn Recording.search(self, max_jitter: Jitter, rest: Rest, base: Settings) -> Cal
   survey = @survey(rest, base)
   if not (best.jitter <= max_jitter) {
     dip = survey.steadiest(Span { low: lowest, high: highest }, best.jitter) else return best
+    proof tried_spans_ten(dip, seconds, 0)
     trial = @try_cutoff(dip, rest, base)
     if trial.jitter < best.jitter { best = trial }
     if not (best.jitter <= max_jitter) { return best }
@@ -237,6 +243,7 @@ fn Recording.search(self, max_jitter: Jitter, rest: Rest, base: Settings) -> Cal
 
   quicker = Span { low: best.settings.rest_cutoff, high: highest }
   if survey.first_under(quicker, max_jitter) is some(dip) {
+    proof tried_spans_ten(dip, seconds, 0)
     trial = @try_cutoff(dip, rest, base)
     if trial.jitter <= max_jitter { best = trial }
   }
@@ -250,8 +257,6 @@ fn Recording.search(self, max_jitter: Jitter, rest: Rest, base: Settings) -> Cal
 
     middle = (low * high).sqrt()
     proof middle_is_tried(low, high, seconds, step)
-
-    // Without this, the prover needs its longer search.
     proof tried_spans_ten(middle, seconds, step + 1)
     trial = @try_cutoff(middle, rest, base)
     if trial.jitter <= max_jitter {
