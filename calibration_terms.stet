@@ -1,4 +1,4 @@
-// The terms that calibration's claims use. They take their numbers from NOTES.md, and not from the
+// The terms that calibration's claims use. They take their numbers from README.md, and not from the
 // code's constants.
 
 part of steady
