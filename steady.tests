@@ -279,8 +279,8 @@ fn expect_no_cutoff_missed(recording: Recording, base: Settings, count: Size, se
   cutoffs = List.filled_by(count, i => lowest * (highest / lowest).pow(F64(i) / F64(count)))
   trials = cutoffs.map(cutoff => recording.try_cutoff(cutoff, rest, base))
 
-  var least = 0.0
-  _ = recording.calibrate(0.0, base) catch :out_of_reach(jitter) { least = jitter }
+  // With no noise, and only glitches that are held, even a jitter of zero is within reach.
+  least = recording.calibrate(0.0, base).jitter catch :out_of_reach(jitter) { jitter }
   expect trials.all(trial => least <= 1.01 * trial.jitter)
   expect recording.calibrate(least, base) succeeds
 

@@ -1,36 +1,30 @@
 import math { tau }
 import random
 import steady { Filter, Recording, Settings }
-
-// Records the readings 10 ms apart.
-fn record(readings: [[F64; 2]]) -> Recording {
-  var recording = Recording.new(2)
-  for index, reading in readings { recording.add(1h + index * 10ms, reading) }
-  recording
-}
+import ./helpers { least_jitter, record }
 
 test "the noise is the readings' spread around their mean" {
-  recording = record([[97.0, 46.0], [100.0, 50.0], [103.0, 54.0]])
+  recording = record([[97.0, 46.0], [100.0, 50.0], [103.0, 54.0]], 10ms)
   expect recording.noise() is some(noise) and noise.is_near(5.0, 1e-12)
   expect recording.duration() == 20ms
 }
 
 test "every sample of a long recording counts equally toward the noise" {
-  ramp = record(List.filled_by(10_000, i => [F64(i), 0.0]))
+  ramp = record(List.filled_by(10_000, i => [F64(i), 0.0]), 10ms)
   expect ramp.noise() is some(noise) and noise.is_near((10_000.0 * 10_001.0 / 12.0).sqrt(), 1e-6)
 }
 
 test "a pointer that's perfectly still has no noise" {
-  expect record([[0.1, -1e40]; 50]).noise() == 0.0
+  expect record([[0.1, -1e40]; 50], 10ms).noise() == 0.0
 }
 
 test "it takes two samples to measure noise" {
-  expect record([]).noise() is none and record([]).duration() == 0s
-  expect record([[1.0, 2.0]]).noise() is none
+  expect Recording.new(2).noise() is none and Recording.new(2).duration() == 0s
+  expect record([[1.0, 2.0]], 10ms).noise() is none
 }
 
 test "a recording refuses the same samples as a filter, and is left as it was" {
-  var recording = record([[0.0, 0.0], [0.0, 2.0]])
+  var recording = record([[0.0, 0.0], [0.0, 2.0]], 10ms)
   before = recording
   expect recording.add(1h + 10ms, [9.0, 9.0]) fails :time_did_not_advance
   expect recording.add(2h, [9.0]) fails :wrong_dimensions
@@ -54,6 +48,11 @@ fn resting(seed: Int, count: Size, memory: F64 = 0.0) -> List<[F64; 2]> {
   readings
 }
 
+// Records such readings, 10 ms apart.
+fn record_resting(seed: Int, count: Size, memory: F64 = 0.0) -> Recording {
+  record(resting(seed, count, memory), 10ms)
+}
+
 // Returns the jitter over 100 s of new readings, once the filter has had 5 s to settle.
 fn jitter_in_use(settings: Settings, seed: Int, memory: F64) -> F64 {
   var filter = Filter.new(2, settings), squares = 0.0
@@ -69,7 +68,7 @@ fn jitter_in_use(settings: Settings, seed: Int, memory: F64) -> F64 {
 
 test "the suggested settings give about the desired jitter on new readings" {
   (seed, target) = (each(0..10), each(0.25, 0.5))
-  calibration = record(resting(seed, 300)).calibrate(target)
+  calibration = record_resting(seed, 300).calibrate(target)
   expect 0.99999 * target <= calibration.jitter <= target
   expect jitter_in_use(calibration.settings, seed + 100, 0.0).is_near(target, 0.15 * target)
 }
@@ -81,9 +80,9 @@ fn batched_time(index: Int) -> Duration { (index / 8) * 16_667us + (index % 8) *
 // suggests.
 test "the steadiest suggestion for batched samples gives about its jitter on new readings" {
   seed = each(0..10)
-  var recording = Recording.new(2), least = 0.0
+  var recording = Recording.new(2)
   for index, reading in resting(seed, 960) { recording.add(batched_time(index), reading) }
-  _ = recording.calibrate(0.0) catch :out_of_reach(jitter) { least = jitter }
+  least = least_jitter(recording, 0.0)
 
   var filter = Filter.new(2, recording.calibrate(least).settings), squares = 0.0
   for index, reading in resting(seed + 100, 50_000) {
@@ -98,14 +97,14 @@ test "the steadiest suggestion for batched samples gives about its jitter on new
 
 test "a slow tremor gets more smoothing than white noise of the same size" {
   seed = each(0..10)
-  tremor = record(resting(seed, 600, 0.8)).calibrate(0.5)
-  expect tremor.rest_lag_seconds > 3.0 * record(resting(seed, 600)).calibrate(0.5).rest_lag_seconds
+  tremor = record_resting(seed, 600, 0.8).calibrate(0.5)
+  expect tremor.rest_lag_seconds > 3.0 * record_resting(seed, 600).calibrate(0.5).rest_lag_seconds
   expect jitter_in_use(tremor.settings, seed + 100, 0.8).is_near(0.5, 0.125)
 }
 
 test "the suggested settings have the promised lag at rest, and far less in fast movement" {
   readings = resting(1, 300)
-  calibration = record(readings).calibrate(0.25)
+  calibration = record(readings, 10ms).calibrate(0.25)
   var filter = Filter.new(2, calibration.settings), lag = 0.0
   for index, reading in readings { lag = filter.update(index * 10ms, reading).lag_seconds }
   expect lag.is_near(calibration.rest_lag_seconds, 0.1 * lag)
@@ -119,25 +118,24 @@ test "the suggested settings have the promised lag at rest, and far less in fast
 
 test "the suggestion doesn't depend on the units" {
   readings = resting(2, 300)
-  pixels = record(readings).calibrate(0.25).settings
-  meters =
-    record(readings.map(p => [p[0] / 4096.0, p[1] / 4096.0])).calibrate(0.25 / 4096.0).settings
+  pixels = record(readings, 10ms).calibrate(0.25).settings
+  scaled = readings.map(p => [p[0] / 4096.0, p[1] / 4096.0])
+  meters = record(scaled, 10ms).calibrate(0.25 / 4096.0).settings
   expect meters == Settings { ..pixels, speed_gain: pixels.speed_gain * 4096.0 }
 }
 
 test "a pointer that's already steady enough gets next to no smoothing" {
-  expect record([[0.1, 7.0]; 50]).calibrate(0.0).rest_lag_seconds < 0.00011
-  expect record(resting(3, 300)).calibrate(each(2.0, F64.infinity())).rest_lag_seconds < 0.00011
+  expect record([[0.1, 7.0]; 50], 10ms).calibrate(0.0).rest_lag_seconds < 0.00011
+  expect record_resting(3, 300).calibrate(each(2.0, F64.infinity())).rest_lag_seconds < 0.00011
 }
 
 test "a still pointer that flickered once is only smoothed for a jitter below its noise" {
-  recording = record(List.filled_by(1000, i => [if i == 300 { 101.0 } else { 100.0 }, 50.0]))
+  recording = record(List.filled_by(1000, i => [if i == 300 { 101.0 } else { 100.0 }, 50.0]), 10ms)
   noise = recording.noise() else panic("it has samples")
   expect recording.calibrate(noise * each(1.0, 1.5, 2.0)).rest_lag_seconds < 0.00011
   expect recording.calibrate(0.5 * noise).jitter.is_near(0.5 * noise, 1e-5 * noise)
 
-  var least = 0.0
-  _ = recording.calibrate(0.1 * noise) catch :out_of_reach(jitter) { least = jitter }
+  least = least_jitter(recording, 0.1 * noise)
   expect 0.1 * noise < least <= 0.2 * noise
   expect recording.calibrate(least).jitter <= least
 }
@@ -146,7 +144,7 @@ test "a still pointer that flickered once is only smoothed for a jitter below it
 fn glitched(count: Size, distance: F64) -> Recording {
   var readings = resting(1, count)
   readings[100][0] += distance
-  record(readings)
+  record(readings, 10ms)
 }
 
 test "a glitch in the recording doesn't cost lag that isn't needed" {
@@ -169,24 +167,23 @@ test "a pointer whose samples come in batches can be steady enough too" {
 }
 
 test "a jitter that's out of reach is refused, with one that can be had" {
-  recording = record(resting(4, 100))
-  var least = 0.0
-  _ = recording.calibrate(0.01) catch :out_of_reach(jitter) { least = jitter }
+  recording = record_resting(4, 100)
+  least = least_jitter(recording, 0.01)
   expect recording.calibrate(least).jitter <= least
   expect recording.calibrate(0.99 * least) fails :out_of_reach(_)
-  expect record(resting(4, 1000)).calibrate(0.5 * least).jitter <= 0.5 * least
+  expect record_resting(4, 1000).calibrate(0.5 * least).jitter <= 0.5 * least
 }
 
 test "a pointer that moved while it was recorded isn't called steady" {
-  recording = record(List.filled_by(300, i => [F64(i) / 10.0, 0.0]))
+  recording = record(List.filled_by(300, i => [F64(i) / 10.0, 0.0]), 10ms)
   expect recording.calibrate(1.0) fails :out_of_reach(_)
 }
 
 test "calibration needs two samples and no gap" {
-  expect record([]).calibrate(1.0) fails :too_few_samples
-  expect record([[0.0, 0.0]]).calibrate(1.0) fails :too_few_samples
+  expect Recording.new(2).calibrate(1.0) fails :too_few_samples
+  expect record([[0.0, 0.0]], 10ms).calibrate(1.0) fails :too_few_samples
 
-  var recording = record(resting(5, 300))
+  var recording = record_resting(5, 300)
   recording.add(1h + 3990ms, [500.0, -200.0])
   expect recording.calibrate(0.5) fails :interrupted
 
@@ -212,9 +209,8 @@ test "a gap interrupts a recording wherever it is, unless it only equals the lim
 }
 
 test "the steadiest suggestion has a time constant of a tenth of the recording" {
-  recording = record(resting(4, 301))
-  var least = 0.0
-  _ = recording.calibrate(0.0) catch :out_of_reach(jitter) { least = jitter }
+  recording = record_resting(4, 301)
+  least = least_jitter(recording, 0.0)
   expect (1.0 / (tau * recording.calibrate(least).settings.rest_cutoff)).is_near(0.3, 1e-6)
 }
 

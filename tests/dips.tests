@@ -1,16 +1,10 @@
 // Checks calibration on recordings that are only steady enough in a narrow range of cutoffs.
 
 import steady { Recording, Settings }
-
-// The expected figures are right to within 0.5%.
-fn is_about(actual: F64, expected: F64) -> Bool { actual.is_near(expected, 0.005 * expected) }
+import ./helpers { flickering_with, is_about, record }
 
 test "a jitter is reached where a little more smoothing would be pulled" {
-  var recording = Recording.new(2)
-  for i in 0..250 {
-    recording.add(i * 8ms, [if i == 125 { 506.0 } else { 500.0 }, 300.0])
-  }
-
+  recording = record(List.filled_by(250, i => [if i == 125 { 506.0 } else { 500.0 }, 300.0]))
   base = Settings { max_trail: 5.0 }
   settings = recording.calibrate(0.151, base).settings
   expect is_about(settings.rest_cutoff, 2.099) and is_about(settings.speed_gain, 0.02136)
@@ -20,8 +14,8 @@ test "a jitter is reached where a little more smoothing would be pulled" {
 // Records 300 samples that flicker between two pixels, with a glitch and then a stall halfway.
 fn stalled(stall: Duration) -> Recording {
   var recording = Recording.new(2), time = 0s
-  for i in 0..300 {
-    recording.add(time, [500.0 + F64(i % 2), if i == 150 { 600.0 } else { 300.0 }])
+  for i, reading in flickering_with(i => i == 150) {
+    recording.add(time, reading)
     time += if i == 150 { stall } else { 8ms }
   }
 

@@ -1,32 +1,12 @@
 // Checks which readings a filter with `max_jump` holds, and what it reports for them.
 
 import steady { Estimate, Filter, Settings }
+import ./helpers { at_origin, is_about, is_at, run }
 
 const guarded = Settings { max_jump: 10.0 }
 
-// The expected figures are right to within 0.5%, and positions to within 0.001.
-fn is_about(actual: F64, expected: F64) -> Bool { actual.is_near(expected, 0.005 * expected) }
-
-fn is_at(estimate: Estimate, x: F64, y: F64) -> Bool {
-  estimate.position[0].is_near(x, 0.001) and estimate.position[1].is_near(y, 0.001)
-}
-
-// Gives a new filter the readings, 8 ms apart, and returns each estimate.
-fn run(readings: [[F64; 2]], settings: Settings = guarded) -> List<Estimate> {
-  var filter = Filter.new(2, settings), estimates = List<Estimate>()
-  for i, reading in readings { estimates.push(filter.update(i * 8ms, reading)) }
-  estimates
-}
-
 fn held_indexes(estimates: [Estimate]) -> List<Int> {
   List.filled_by(estimates.size, i => i).filter(i => estimates[i].is_held)
-}
-
-// Returns a filter that has had (0, 0) at 0 ms.
-fn at_origin() -> Filter {
-  var filter = Filter.new(2, guarded)
-  _ = filter.update(0ms, [0.0, 0.0])
-  filter
 }
 
 test "a glitch is held, and the next reading is smoothed over the whole interval" {
@@ -40,20 +20,20 @@ test "a glitch is held, and the next reading is smoothed over the whole interval
   expect filter.update(16ms, [100.0, 100.0]) fails :time_did_not_advance
 
   next = filter.update(24ms, [101.0, 100.0])
-  expect not next.is_held and is_at(next, 100.115, 100.0)
+  expect not next.is_held and is_at(next, [100.115, 100.0])
   expect is_about(next.velocity[0], 14.48) and next.velocity[1] == 0.0
   expect is_about(next.lag_seconds, 0.02091)
 }
 
 test "without max_jump, a glitch is followed" {
   estimates = run([[100.0, 100.0], [100.0, 100.0], [150.0, 100.0]], Settings {})
-  expect held_indexes(estimates).is_empty() and is_at(estimates[2], 123.313, 100.0)
+  expect held_indexes(estimates).is_empty() and is_at(estimates[2], [123.313, 100.0])
 }
 
 test "a reading is only far if it's more than max_jump away, counting every axis" {
-  followed = at_origin().update(8ms, [6.0, 8.0])
-  expect not followed.is_held and is_at(followed, 1.061, 1.415)
-  held = at_origin().update(8ms, [6.0, 8.1])
+  followed = at_origin(guarded).update(8ms, [6.0, 8.0])
+  expect not followed.is_held and is_at(followed, [1.061, 1.415])
+  held = at_origin(guarded).update(8ms, [6.0, 8.1])
   expect held.is_held and held.lag_seconds == 0.008
 
   var filter = Filter.new(3, guarded)
@@ -63,41 +43,41 @@ test "a reading is only far if it's more than max_jump away, counting every axis
 
 // Moves at 5000 px/s from the start. Sample 60 is off the line by `stray`.
 fn sweep(stray: F64) -> List<Estimate> {
-  run(List.filled_by(100, i => [40.0 * F64(i), if i == 60 { stray } else { 0.0 }]))
+  run(List.filled_by(100, i => [40.0 * F64(i), if i == 60 { stray } else { 0.0 }]), guarded)
 }
 
 test "a fast start costs one sample, and is then followed" {
   estimates = sweep(0.0)
   expect held_indexes(estimates) == [1]
-  expect is_at(estimates[2], 56.676, 0.0)
+  expect is_at(estimates[2], [56.676, 0.0])
   expect is_about(estimates[99].velocity[0], 5000.0) and estimates[99].velocity[1] == 0.0
   expect is_about(estimates[99].lag_seconds, 0.001576)
 }
 
 test "a reading may be further off in fast movement" {
-  expect held_indexes(sweep(85.0)) == [1, 60] and is_at(sweep(85.0)[61], 2432.119, 0.0)
+  expect held_indexes(sweep(85.0)) == [1, 60] and is_at(sweep(85.0)[61], [2432.119, 0.0])
   expect held_indexes(sweep(75.0)) == [1]
 }
 
 test "of several far readings in a row, only the first is held" {
-  estimates = run([0.0, 50.0, 50.0, 0.0, 0.0, 50.0].map(x => [x, 0.0]))
+  estimates = run([0.0, 50.0, 50.0, 0.0, 0.0, 50.0].map(x => [x, 0.0]), guarded)
   expect held_indexes(estimates) == [1, 5]
-  for i, x in [0.0, 0.0, 30.441, 24.529, 20.171, 20.171] { expect is_at(estimates[i], x, 0.0) }
+  for i, x in [0.0, 0.0, 30.441, 24.529, 20.171, 20.171] { expect is_at(estimates[i], [x, 0.0]) }
 }
 
 test "a gap counts from the last followed reading" {
-  var filter = at_origin()
+  var filter = at_origin(guarded)
   expect filter.update(200ms, [50.0, 0.0]).is_held
 
   var sooner = copy filter
-  expect is_at(sooner.update(250ms, [3.0, 0.0]), 1.959, 0.0)
+  expect is_at(sooner.update(250ms, [3.0, 0.0]), [1.959, 0.0])
   expect filter.update(251ms, [3.0, 0.0])
     == Estimate { position: [3.0, 0.0], velocity: [0.0, 0.0], lag_seconds: 0.0, is_held: false }
   expect filter.update(259ms, [60.0, 0.0]).is_held
 }
 
 test "a reading that restarts the output is never far" {
-  var filter = at_origin()
+  var filter = at_origin(guarded)
   if each(false, true) { expect filter.update(8ms, [50.0, 0.0]).is_held }
   if each(false, true) { filter.reset() }
   restart = filter.update(1s, [900.0, 0.0])
@@ -106,7 +86,7 @@ test "a reading that restarts the output is never far" {
 }
 
 test "a reset forgets a held reading's time" {
-  var filter = at_origin()
+  var filter = at_origin(guarded)
   expect filter.update(8ms, [50.0, 0.0]).is_held
   filter.reset()
   expect filter == Filter.new(2, guarded)
@@ -114,7 +94,7 @@ test "a reset forgets a held reading's time" {
 }
 
 test "a far sample that's wrong is refused, and doesn't count as far" {
-  var filter = at_origin()
+  var filter = at_origin(guarded)
   if each(false, true) { expect filter.update(8ms, [50.0, 0.0]).is_held }
   before = filter
   expect filter.update(0ms, [50.0, 0.0]) fails :time_did_not_advance
@@ -124,7 +104,7 @@ test "a far sample that's wrong is refused, and doesn't count as far" {
 }
 
 test "a change to max_jump applies from the next sample" {
-  var filter = at_origin()
+  var filter = at_origin(guarded)
   held = filter.update(8ms, [50.0, 0.0])
   filter.settings.max_jump = none
   expect held.is_held and filter.estimate() == held
@@ -223,7 +203,7 @@ test "nothing is held if no step is longer than max_jump, at any intervals" (
 
 // Moves at 3000 px/s from the start. One sample is off the line by `stray`.
 fn start_with_glitch(at: Int, stray: F64) -> List<Estimate> {
-  run(List.filled_by(30, i => [24.0 * F64(i), if i == at { stray } else { 0.0 }]))
+  run(List.filled_by(30, i => [24.0 * F64(i), if i == at { stray } else { 0.0 }]), guarded)
 }
 
 // README.md gives this as a limit.

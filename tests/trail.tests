@@ -1,29 +1,12 @@
 // Checks how a filter with `max_trail` pulls its position toward the reading.
 
-import steady { Estimate, Filter, Recording, Settings }
+import steady { Estimate, Filter, Settings }
+import ./helpers { at_origin, flickering, is_about, is_at, least_jitter, record }
 
 const short_trail = Settings { max_trail: 2.0 }
 
-// The expected figures are right to within 0.5%, and positions to within 0.001.
-fn is_about(actual: F64, expected: F64) -> Bool { actual.is_near(expected, 0.005 * expected) }
-
-fn is_at(estimate: Estimate, position: [F64]) -> Bool {
-  for axis, x in position {
-    if not estimate.position[axis].is_near(x, 0.001) { return false }
-  }
-
-  estimate.position.size == position.size
-}
-
-// Returns a filter that has had zero on every axis at 0 ms.
-fn at_origin(settings: Settings = short_trail, dimensions: steady.Dimensions = 2) -> Filter {
-  var filter = Filter.new(dimensions, settings)
-  _ = filter.update(0ms, List.filled(dimensions, 0.0))
-  filter
-}
-
 test "the position is pulled to max_trail from the reading, and is smoothed on from there" {
-  var filter = at_origin(), plain = at_origin(Settings {})
+  var filter = at_origin(short_trail), plain = at_origin(Settings {})
   first = filter.update(8ms, [30.0, 40.0])
   expect is_at(first, [28.8, 38.4]) and filter.estimate() == first
   expect is_about(first.velocity[0], 491.4) and is_about(first.velocity[1], 655.2)
@@ -37,9 +20,9 @@ test "the position is pulled to max_trail from the reading, and is smoothed on f
 }
 
 test "the position is only pulled if smoothing leaves it more than max_trail away" {
-  near = at_origin().update(8ms, [2.0, 0.0])
+  near = at_origin(short_trail).update(8ms, [2.0, 0.0])
   expect is_at(near, [0.154, 0.0]) and is_about(near.lag_seconds, 0.007386)
-  expect is_at(at_origin().update(8ms, [2.5, 0.0]), [0.5, 0.0])
+  expect is_at(at_origin(short_trail).update(8ms, [2.5, 0.0]), [0.5, 0.0])
 
   // This reading is further than max_trail before smoothing, and exactly that far after it.
   plain = at_origin(Settings {}).update(8ms, [2.1, 0.0])
@@ -47,11 +30,12 @@ test "the position is only pulled if smoothing leaves it more than max_trail awa
 }
 
 test "the trail counts every axis" {
-  expect is_at(at_origin(dimensions: 3).update(8ms, [4.0, -4.0, 2.0]), [2.667, -2.667, 1.333])
+  estimate = at_origin(short_trail, dimensions: 3).update(8ms, [4.0, -4.0, 2.0])
+  expect is_at(estimate, [2.667, -2.667, 1.333])
 }
 
 test "the position is pulled back when the reading turns around, and a gap still restarts it" {
-  var filter = at_origin()
+  var filter = at_origin(short_trail)
   expect is_at(filter.update(8ms, [10.0, 0.0]), [8.0, 0.0])
   expect is_at(filter.update(16ms, [0.0, 0.0]), [2.0, 0.0])
   expect filter.update(267ms, [90.0, 90.0])
@@ -72,7 +56,7 @@ test "a change to max_trail applies from the next sample" {
 test "in steady movement the lag is the true delay, pulled or not, at any sample rate" {
   rates: List<List<Duration>> = [[1ms], [33ms], [1us, 17ms, 4ms, 90ms]]
   intervals = rates[each(0..rates.size)]
-  var filter = at_origin(), time = 0s, lag = 0.0
+  var filter = at_origin(short_trail), time = 0s, lag = 0.0
   while time < 3s {
     for interval in intervals {
       time += interval
@@ -92,7 +76,7 @@ test "a held reading doesn't pull the position, and the next one that's followed
   expect held.is_held and held.position == [0.0, 0.0] and held.lag_seconds == 0.008
 
   var after_glitch = copy filter
-  expect after_glitch.update(16ms, [1.0, 0.0]) == at_origin().update(16ms, [1.0, 0.0])
+  expect after_glitch.update(16ms, [1.0, 0.0]) == at_origin(short_trail).update(16ms, [1.0, 0.0])
   expect is_at(filter.update(16ms, [60.0, 80.0]), [58.8, 78.4])
 }
 
@@ -145,39 +129,32 @@ test "a pull changes neither the velocity nor what's held, and a long trail chan
   }
 }
 
-// Records 300 samples, 8 ms apart, that flicker between two pixels.
-fn flickering() -> Recording {
-  var recording = Recording.new(2)
-  for i in 0..300 { recording.add(i * 8ms, [500.0 + F64(i % 2), 300.0]) }
-  recording
-}
-
 test "calibration keeps the caller's max_trail, and never chooses one" {
   base = each(short_trail, Settings {})
-  settings = flickering().calibrate(0.2, base).settings
+  settings = record(flickering()).calibrate(0.2, base).settings
   expect settings.max_trail == base.max_trail
   expect is_about(settings.rest_cutoff, 6.039) and is_about(settings.speed_gain, 0.1723)
 }
 
 test "noise that drags the pointer about counts against the settings" {
   // The readings are 0.5 from the resting point, so the position can't be nearer to it than 0.4.
-  expect flickering().calibrate(0.2, Settings { max_trail: 0.1 }) fails :trail_too_short(least)
+  base = Settings { max_trail: 0.1 }
+  expect record(flickering()).calibrate(0.2, base) fails :trail_too_short(least)
     and is_about(least, 0.4)
 }
 
 test "a max_trail that's too short is blamed, and the recording isn't" {
   var message = ""
-  _ = flickering().calibrate(0.2, Settings { max_trail: 0.25 }) catch e { message = "{e}" }
+  _ = record(flickering()).calibrate(0.2, Settings { max_trail: 0.25 }) catch e { message = "{e}" }
   expect message.starts_with("max_trail is too near the noise for a jitter below 0.25")
 }
 
 test "either failure offers the least jitter with the caller's max_trail" {
-  (recording, base) = (flickering(), Settings { max_trail: 0.25 })
-  var least = 0.0
-  _ = recording.calibrate(0.2, base) catch :trail_too_short(jitter) { least = jitter }
+  (recording, base) = (record(flickering()), Settings { max_trail: 0.25 })
+  least = least_jitter(recording, 0.01, base)
   expect is_about(least, 0.2513)
   expect recording.calibrate(least, base).settings.max_trail == 0.25
 
-  expect recording.calibrate(0.01, base) fails :out_of_reach(jitter) and jitter == least
+  expect recording.calibrate(0.2, base) fails :trail_too_short(jitter) and jitter == least
   expect recording.calibrate(0.01) fails :out_of_reach(unlimited) and is_about(unlimited, 0.07167)
 }

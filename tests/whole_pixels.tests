@@ -1,69 +1,54 @@
 // Checks calibration on a screen that reports whole pixels, where a resting finger gives the same
 // reading over and over, with a flicker to the next pixel now and then.
 
-import steady { Filter, Recording, Settings }
-
-fn reading(is_flicker: Bool) -> [F64; 2] {
-  [if is_flicker { 501.0 } else { 500.0 }, 300.0]
-}
-
-// Records 300 samples, 8 ms apart.
-fn record(is_flicker: fn(Int) -> Bool) -> Recording {
-  var recording = Recording.new(2)
-  for i in 0..300 { recording.add(i * 8ms, reading(is_flicker(i))) }
-  recording
-}
-
-// The expected figures are right to within 0.5%.
-fn is_about(actual: F64, expected: F64) -> Bool { actual.is_near(expected, 0.005 * expected) }
+import arrays
+import steady { Filter, Settings }
+import ./helpers { flickering, flickers_where, is_about, least_jitter, pixel, record }
 
 test "one flicker is smoothed away" {
-  calibration = record(i => i == 150).calibrate(0.02)
+  calibration = record(flickers_where(i => i == 150)).calibrate(0.02)
   expect is_about(calibration.settings.rest_cutoff, 1.478)
   expect is_about(calibration.settings.speed_gain, 0.0902)
   expect is_about(calibration.rest_lag_seconds, 0.107)
 
   var filter = Filter.new(2, calibration.settings)
   for i in 0..300 {
-    position = filter.update(i * 8ms, reading(i == 150)).position
+    position = filter.update(i * 8ms, pixel(i == 150)).position
     expect position[0].is_near(500.0, 0.14) and position[1] == 300.0
   }
 }
 
 test "the least jitter on offer for one flicker is a quarter of the noise" {
-  recording = record(i => i == 150)
-  var least = 0.0
-  _ = recording.calibrate(0.005) catch :out_of_reach(jitter) { least = jitter }
+  recording = record(flickers_where(i => i == 150))
+  least = least_jitter(recording, 0.005)
   expect is_about(least, 0.01438)
   expect recording.calibrate(least).jitter <= least
 }
 
 test "frequent flickers don't cost lag that isn't needed" {
-  calibration = record(i => i % 25 == 12).calibrate(0.1)
+  calibration = record(flickers_where(i => i % 25 == 12)).calibrate(0.1)
   expect is_about(calibration.rest_lag_seconds, 0.02413)
   expect is_about(calibration.settings.rest_cutoff, 6.105)
   expect is_about(calibration.settings.speed_gain, 0.3744)
 }
 
 test "the mean speed decides the gain if every other sample flickers" {
-  calibration = record(i => i % 2 == 1).calibrate(0.2)
+  calibration = record(flickering()).calibrate(0.2)
   expect is_about(calibration.settings.rest_cutoff, 6.039)
   expect is_about(calibration.settings.speed_gain, 0.1723)
   expect is_about(calibration.rest_lag_seconds, 0.02108)
 }
 
 test "a flicker lowers the gain even if the pointer is already steady enough" {
-  settings = record(i => i == 150).calibrate(0.06).settings
+  settings = record(flickers_where(i => i == 150)).calibrate(0.06).settings
   expect is_about(settings.rest_cutoff, 1989.0)
   expect is_about(settings.speed_gain, 121.5)
 }
 
 test "a flicker counts on any axis and in any unit" {
-  var recording = Recording.new(3)
-  for i in 0..300 {
-    pixels = [500.0, 300.0, if i == 150 { 201.0 } else { 200.0 }]
-    recording.add(i * 8ms, pixels.map(x => x / 4096.0))
-  }
+  recording = record(List.filled_by(300, i => {
+    arrays.map([500.0, 300.0, if i == 150 { 201.0 } else { 200.0 }], x => x / 4096.0)
+  }))
 
   settings = recording.calibrate(0.02 / 4096.0).settings
   expect is_about(settings.rest_cutoff, 1.478)
@@ -71,31 +56,29 @@ test "a flicker counts on any axis and in any unit" {
 }
 
 test "a flicker's speed is measured with the caller's velocity cutoff" {
-  settings = record(i => i == 150).calibrate(0.02, Settings { velocity_cutoff: 10.0 }).settings
+  recording = record(flickers_where(i => i == 150))
+  settings = recording.calibrate(0.02, Settings { velocity_cutoff: 10.0 }).settings
   expect settings.velocity_cutoff == 10.0
   expect is_about(settings.speed_gain, settings.rest_cutoff / 41.81)
 }
 
 test "a flicker in the first reading lowers the gain too" {
-  calibration = record(i => i == 0).calibrate(0.02)
+  calibration = record(flickers_where(i => i == 0)).calibrate(0.02)
   expect is_about(calibration.settings.speed_gain, 0.3323)
   expect is_about(calibration.settings.rest_cutoff, 5.425)
   expect is_about(calibration.rest_lag_seconds, 0.02933)
 
   var filter = Filter.new(2, calibration.settings)
-  _ = filter.update(0ms, reading(false))
-  expect is_about(filter.update(8ms, reading(true)).position[0] - 500.0, 0.3533)
+  _ = filter.update(0ms, pixel(false))
+  expect is_about(filter.update(8ms, pixel(true)).position[0] - 500.0, 0.3533)
 }
 
 test "a stray first reading counts toward the gain, unless a filter would hold it" {
   (first, target, cutoff, gain, wild) =
     each(([503.0, 304.0], 0.1, 5.187, 0.06357, 0), ([500.0, 600.0], 0.02, 1.478, 0.09026, 1))
-  var recording = Recording.new(2)
-  for i in 0..300 {
-    recording.add(i * 8ms, if i == 0 { first } else { reading(i == 150) })
-  }
-
-  calibration = recording.calibrate(target, Settings { max_jump: 10.0 })
+  var readings = flickers_where(i => i == 150)
+  readings[0] = first
+  calibration = record(readings).calibrate(target, Settings { max_jump: 10.0 })
   expect is_about(calibration.settings.speed_gain, gain)
   expect is_about(calibration.settings.rest_cutoff, cutoff) and calibration.wild_readings == wild
 }
@@ -106,14 +89,13 @@ type Count = Int where 20 <= it <= 60
 test "a flicker is smoothed in use, wherever it came in the recording" (count: Count, hertz: u8) {
   base = Settings { velocity_cutoff: F64(2).pow(F64(hertz) / 16.0 - 6.0) }
   for at in 0..count {
-    var recording = Recording.new(2)
-    for i in 0..count { recording.add(i * 8ms, reading(i == at)) }
+    recording = record(List.filled_by(count, i => pixel(i == at)))
     settings = recording.calibrate(0.8 / F64(count).sqrt(), base).settings
 
     // The flicker drew the resting point toward itself, so it's a little less than a pixel away.
     var filter = Filter.new(2, settings)
     _ = filter.update(0ms, [500.0 + 1.0 / F64(count), 300.0])
-    speed = filter.update(8ms, reading(true)).velocity[0]
+    speed = filter.update(8ms, pixel(true)).velocity[0]
     expect settings.speed_gain * speed <= settings.rest_cutoff * (1.0 + 1e-9)
   }
 }

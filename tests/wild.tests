@@ -1,36 +1,15 @@
 // Checks calibration with a `max_jump`, on recordings that have wild readings.
 
 import steady { Recording, Settings }
+import ./helpers { flickering_with, is_about, least_jitter, record }
 
 const guarded = Settings { max_jump: 10.0 }
 
-// The expected figures are right to within 0.5%.
-fn is_about(actual: F64, expected: F64) -> Bool { actual.is_near(expected, 0.005 * expected) }
-
-// Records 300 samples, 8 ms apart, that flicker between two pixels. A glitch is 300 px out.
-fn record(is_glitch: fn(Int) -> Bool) -> Recording {
-  var recording = Recording.new(2)
-  for i in 0..300 {
-    recording.add(i * 8ms, [500.0 + F64(i % 2), if is_glitch(i) { 600.0 } else { 300.0 }])
-  }
-
-  recording
-}
-
 // Records readings on one axis, 8 ms apart.
-fn line(xs: [F64]) -> Recording {
-  var recording = Recording.new(1)
-  for i, x in xs { recording.add(i * 8ms, [x]) }
-  recording
-}
-
-fn least_jitter(recording: Recording, base: Settings) -> F64 {
-  _ = recording.calibrate(0.2, base) catch :out_of_reach(least) { return least }
-  panic("it should be out of reach")
-}
+fn line(xs: [F64]) -> Recording { record(xs.map(x => [x])) }
 
 test "calibration leaves out wild readings, and keeps the caller's max_jump" {
-  calibration = record(i => i == 0 or i == 150).calibrate(0.2, guarded)
+  calibration = record(flickering_with(i => i == 0 or i == 150)).calibrate(0.2, guarded)
   expect calibration.wild_readings == 2 and calibration.settings.max_jump == 10.0
   expect is_about(calibration.settings.rest_cutoff, 6.039)
   expect is_about(calibration.settings.speed_gain, 0.1724)
@@ -38,22 +17,24 @@ test "calibration leaves out wild readings, and keeps the caller's max_jump" {
 }
 
 test "without max_jump, nothing is wild, and calibration doesn't choose one" {
-  recording = record(i => i == 0 or i == 150)
-  expect is_about(least_jitter(recording, Settings {}), 4.136)
+  recording = record(flickering_with(i => i == 0 or i == 150))
+  expect is_about(least_jitter(recording, 0.2), 4.136)
   calibration = recording.calibrate(5.0)
   expect calibration.wild_readings == 0 and calibration.settings.max_jump is none
 }
 
 test "a glitch that would get through in use still counts against the settings" {
-  expect is_about(least_jitter(record(i => i == 150 or i == 151), guarded), 8.683)
+  recording = record(flickering_with(i => i == 150 or i == 151))
+  expect is_about(least_jitter(recording, 0.2, guarded), 8.683)
 }
 
 test "a tenth of the readings may be wild, and no more" {
-  calibration = record(i => i % 10 == 5).calibrate(0.2, guarded)
+  calibration = record(flickering_with(i => i % 10 == 5)).calibrate(0.2, guarded)
   expect calibration.wild_readings == 30
   expect is_about(calibration.settings.rest_cutoff, 6.126)
   expect is_about(calibration.settings.speed_gain, 0.1802)
-  expect record(i => i == 0 or i % 10 == 5).calibrate(0.2, guarded) fails :too_many_wild
+  expect record(flickering_with(i => i == 0 or i % 10 == 5))
+    .calibrate(0.2, guarded) fails :too_many_wild
 }
 
 test "too many wild readings rank after too few samples and a gap, and before out of reach" {
@@ -67,7 +48,7 @@ test "too many wild readings rank after too few samples and a gap, and before ou
 
 test "leaving out a wild reading doesn't interrupt a recording" {
   base = Settings { ..guarded, max_gap: 8ms }
-  expect record(i => i == 150).calibrate(0.2, base).wild_readings == 1
+  expect record(flickering_with(i => i == 150)).calibrate(0.2, base).wild_readings == 1
 }
 
 test "the median of an even count is the mean of the middle two, and max_jump from it isn't wild" {
@@ -84,5 +65,5 @@ test "a wild reading doesn't move the resting point, however far out it is" {
 }
 
 test "the noise that a recording reports still counts wild readings" {
-  expect record(i => i == 150).noise() is some(noise) and is_about(noise, 17.33)
+  expect record(flickering_with(i => i == 150)).noise() is some(noise) and is_about(noise, 17.33)
 }
