@@ -4,7 +4,9 @@
 
 pub module
 
-part calibration, calibration_survey, calibration_terms
+part recording, calibration
+part calibration/rest, calibration/replay, calibration/trial
+part calibration/search, calibration/survey, calibration/terms
 part proofs/gain, proofs/held, proofs/search, proofs/trail
 
 must only panic explicitly

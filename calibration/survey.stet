@@ -13,9 +13,6 @@ const worth_finding = 1.009
 // A span that's narrower than this share of its cutoffs differs only by rounding.
 const least_stride = 1e-12
 
-// The cutoffs from `low` to `high`.
-type Span { low: F64, high: F64 }
-
 // What a replay does with a sample, which is the same in every trial.
 type Move =
   | stay
