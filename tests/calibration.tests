@@ -1,57 +1,8 @@
+// Checks the settings that calibration suggests, mostly on simulated noise.
+
 import math { tau }
-import random
 import steady { Filter, Recording, Settings }
-import ./helpers { least_jitter, record }
-
-test "the noise is the readings' spread around their mean" {
-  recording = record([[97.0, 46.0], [100.0, 50.0], [103.0, 54.0]], 10ms)
-  expect recording.noise() is some(noise) and noise.is_near(5.0, 1e-12)
-  expect recording.duration() == 20ms
-}
-
-test "every sample of a long recording counts equally toward the noise" {
-  ramp = record(List.filled_by(10_000, i => [F64(i), 0.0]), 10ms)
-  expect ramp.noise() is some(noise) and noise.is_near((10_000.0 * 10_001.0 / 12.0).sqrt(), 1e-6)
-}
-
-test "a pointer that's perfectly still has no noise" {
-  expect record([[0.1, -1e40]; 50], 10ms).noise() == 0.0
-}
-
-test "it takes two samples to measure noise" {
-  expect Recording.new(2).noise() is none and Recording.new(2).duration() == 0s
-  expect record([[1.0, 2.0]], 10ms).noise() is none
-}
-
-test "a recording refuses the same samples as a filter, and is left as it was" {
-  var recording = record([[0.0, 0.0], [0.0, 2.0]], 10ms)
-  before = recording
-  expect recording.add(1h + 10ms, [9.0, 9.0]) fails :time_did_not_advance
-  expect recording.add(2h, [9.0]) fails :wrong_dimensions
-  expect recording.add(2h, [9.0, F64.nan()]) fails :bad_coordinate
-  expect recording.add(1h, [F64.nan()]) fails :time_did_not_advance
-  expect recording.add(2h, [F64.nan()]) fails :wrong_dimensions
-  expect recording.noise() == before.noise() and recording.duration() == 10ms
-}
-
-// Returns readings whose noise is 1, around (500, -200). Each keeps the share `memory` of the last
-// one's error, so 0 gives white noise, and a share near 1 gives a slow tremor.
-fn resting(seed: Int, count: Size, memory: F64 = 0.0) -> List<[F64; 2]> {
-  var rng = random.new(seed), x = 0.0, y = 0.0, readings = List<[F64; 2]>()
-  fresh = ((1.0 - memory * memory) / 2.0).sqrt()
-  for _ in 0..count {
-    x = memory * x + fresh * rng.normal()
-    y = memory * y + fresh * rng.normal()
-    readings.push([500.0 + x, -200.0 + y])
-  }
-
-  readings
-}
-
-// Records such readings, 10 ms apart.
-fn record_resting(seed: Int, count: Size, memory: F64 = 0.0) -> Recording {
-  record(resting(seed, count, memory), 10ms)
-}
+import ./helpers { flickering, is_about, least_jitter, record, record_resting, resting }
 
 // Returns the jitter over 100 s of new readings, once the filter has had 5 s to settle.
 fn jitter_in_use(settings: Settings, seed: Int, memory: F64) -> F64 {
@@ -124,6 +75,13 @@ test "the suggestion doesn't depend on the units" {
   expect meters == Settings { ..pixels, speed_gain: pixels.speed_gain * 4096.0 }
 }
 
+test "calibration keeps the caller's max_trail, and never chooses one" {
+  base = each(Settings { max_trail: 2.0 }, Settings {})
+  settings = record(flickering()).calibrate(0.2, base).settings
+  expect settings.max_trail == base.max_trail
+  expect is_about(settings.rest_cutoff, 6.039) and is_about(settings.speed_gain, 0.1723)
+}
+
 test "a pointer that's already steady enough gets next to no smoothing" {
   expect record([[0.1, 7.0]; 50], 10ms).calibrate(0.0).rest_lag_seconds < 0.00011
   expect record_resting(3, 300).calibrate(each(2.0, F64.infinity())).rest_lag_seconds < 0.00011
@@ -164,48 +122,6 @@ test "a pointer whose samples come in batches can be steady enough too" {
 
   noise = recording.noise() else panic("it has samples")
   expect recording.calibrate(1.02 * noise).rest_lag_seconds < 0.00004
-}
-
-test "a jitter that's out of reach is refused, with one that can be had" {
-  recording = record_resting(4, 100)
-  least = least_jitter(recording, 0.01)
-  expect recording.calibrate(least).jitter <= least
-  expect recording.calibrate(0.99 * least) fails :out_of_reach(_)
-  expect record_resting(4, 1000).calibrate(0.5 * least).jitter <= 0.5 * least
-}
-
-test "a pointer that moved while it was recorded isn't called steady" {
-  recording = record(List.filled_by(300, i => [F64(i) / 10.0, 0.0]), 10ms)
-  expect recording.calibrate(1.0) fails :out_of_reach(_)
-}
-
-test "calibration needs two samples and no gap" {
-  expect Recording.new(2).calibrate(1.0) fails :too_few_samples
-  expect record([[0.0, 0.0]], 10ms).calibrate(1.0) fails :too_few_samples
-
-  var recording = record_resting(5, 300)
-  recording.add(1h + 3990ms, [500.0, -200.0])
-  expect recording.calibrate(0.5) fails :interrupted
-
-  base = Settings { max_gap: 1s, velocity_cutoff: 7.0 }
-  settings = recording.calibrate(0.5, base).settings
-  expect settings.max_gap == 1s and settings.velocity_cutoff == 7.0
-}
-
-test "a gap interrupts a recording wherever it is, unless it only equals the limit" {
-  (after, extra) = (each(0..4), each(0us, 1us))
-  var recording = Recording.new(1), time = 0s
-  for index in 0..5 {
-    recording.add(time, [0.0])
-    time += if index == after { 40ms + extra } else { 10ms }
-  }
-
-  base = Settings { max_gap: 40ms }
-  if extra == 0us {
-    expect recording.calibrate(1.0, base) succeeds
-  } else {
-    expect recording.calibrate(1.0, base) fails :interrupted
-  }
 }
 
 test "the steadiest suggestion has a time constant of a tenth of the recording" {

@@ -1,9 +1,7 @@
 // Checks which readings a filter with `max_jump` holds, and what it reports for them.
 
 import steady { Estimate, Filter, Settings }
-import ./helpers { at_origin, is_about, is_at, run }
-
-const guarded = Settings { max_jump: 10.0 }
+import ./helpers { at_origin, guarded, is_about, is_at, run }
 
 fn held_indexes(estimates: [Estimate]) -> List<Int> {
   List.filled_by(estimates.size, i => i).filter(i => estimates[i].is_held)
@@ -115,7 +113,7 @@ test "a change to max_jump applies from the next sample" {
   expect filter.update(24ms, [5000.0, 0.0]).is_held
 }
 
-// The owner chose to keep this, and README.md gives it as a limit.
+// README.md gives this as a limit.
 test "fast movement keeps restarting unless max_gap is at least two intervals" {
   (max_gap, velocity) = each((399ms, 0.0), (400ms, 250.0))
   var filter = Filter.new(1, Settings { ..guarded, max_gap })

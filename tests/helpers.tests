@@ -1,6 +1,9 @@
 // Helpers that the test files share.
 
+import random
 import steady { Dimensions, Estimate, Filter, Jitter, Recording, Settings }
+
+pub const guarded = Settings { max_jump: 10.0 }
 
 // Whether a figure is right to within 0.5%.
 pub fn is_about(actual: F64, expected: F64) -> Bool { actual.is_near(expected, 0.005 * expected) }
@@ -35,6 +38,9 @@ pub fn record<n>(readings: [[F64; n]], interval: Duration = 8ms) -> Recording {
   recording
 }
 
+// Records readings on one axis, 8 ms apart.
+pub fn record_line(xs: [F64]) -> Recording { record(xs.map(x => [x])) }
+
 // Returns what a screen that reports whole pixels gives for a resting finger: (500, 300), or now
 // and then the next pixel.
 pub fn pixel(is_flicker: Bool) -> [F64; 2] {
@@ -57,6 +63,25 @@ pub fn flickering_with(is_glitch: fn(Int) -> Bool) -> List<[F64; 2]> {
   }
 
   readings
+}
+
+// Returns readings whose noise is 1, around (500, -200). Each keeps the share `memory` of the last
+// one's error, so 0 gives white noise, and a share near 1 gives a slow tremor.
+pub fn resting(seed: Int, count: Size, memory: F64 = 0.0) -> List<[F64; 2]> {
+  var rng = random.new(seed), x = 0.0, y = 0.0, readings = List<[F64; 2]>()
+  fresh = ((1.0 - memory * memory) / 2.0).sqrt()
+  for _ in 0..count {
+    x = memory * x + fresh * rng.normal()
+    y = memory * y + fresh * rng.normal()
+    readings.push([500.0 + x, -200.0 + y])
+  }
+
+  readings
+}
+
+// Records such readings, 10 ms apart.
+pub fn record_resting(seed: Int, count: Size, memory: F64 = 0.0) -> Recording {
+  record(resting(seed, count, memory), 10ms)
 }
 
 // Asks for a jitter that has to fail with `:out_of_reach`, and returns the least on offer.

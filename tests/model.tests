@@ -72,8 +72,8 @@ fn length(vector: [F64]) -> F64 {
   total
 }
 
-// Returns how far a sample is beyond the ticket's limit, given the readings that were followed
-// since the last restart. It's far if that's positive.
+// Returns how far a sample is beyond what `max_jump` and the speed allow, given the readings that
+// were followed since the last restart. It's far if that's positive.
 fn excess(stroke: [Sample], sample: Sample, settings: Settings) -> F64 {
   last = stroke.last() else return -F64.infinity()
   max_jump = settings.max_jump else return -F64.infinity()

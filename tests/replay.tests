@@ -143,9 +143,9 @@ fn Trace.on_white_noise(self, lag: F64) -> F64 {
 }
 
 test "the noise counts every axis" (dimensions: Dimensions, steps: Steps, exponent: Exponent) {
-  rest = Trace.new(dimensions, steps, exponent)
-  expect rest.recording().noise() is some(noise)
-    and (noise / rest.unit).is_near(rest.spread(rest.readings), 1e-9)
+  trace = Trace.new(dimensions, steps, exponent)
+  expect trace.recording().noise() is some(noise)
+    and (noise / trace.unit).is_near(trace.spread(trace.readings), 1e-9)
 }
 
 test "suggested settings suit the recording, in any dimension and from any base" (
@@ -157,22 +157,22 @@ test "suggested settings suit the recording, in any dimension and from any base"
   slack: u16,
   trail: u8,
 ) {
-  rest = Trace.new(dimensions, steps, exponent)
+  trace = Trace.new(dimensions, steps, exponent)
   base = Settings {
     rest_cutoff: 77.0,
     speed_gain: 5.0,
     velocity_cutoff: F64(2).pow(F64(hertz) / 16.0 - 6.0),
     max_gap: ((steps.map(step => Int(step.0)).max() else 0) + 1 + slack) * 1us,
     max_trail: if each(false, true) {
-      steady.Distance.of((F64(trail) + 0.5) * rest.unit)
+      steady.Distance.of((F64(trail) + 0.5) * trace.unit)
     } else {
       none
     },
   }
 
   // The targets go from about the noise down to a third of it.
-  var target = rest.spread(rest.readings) * (1.05 - F64(share) / 350.0) * rest.unit
-  recording = rest.recording()
+  var target = trace.spread(trace.readings) * (1.05 - F64(share) / 350.0) * trace.unit
+  recording = trace.recording()
   calibration = recording.calibrate(target, base) catch :out_of_reach(least)
       | :trail_too_short(least) {
     expect least > target
@@ -180,28 +180,28 @@ test "suggested settings suit the recording, in any dimension and from any base"
     recording.calibrate(least, base)
   }
 
-  expect_suits(rest, calibration, target)
+  expect_suits(trace, calibration, target)
   expect calibration.settings.max_trail == base.max_trail
   expect (calibration.settings.speed_gain == 0.0)
-    == rest.readings.all(reading => reading == rest.readings[0])
+    == trace.readings.all(reading => reading == trace.readings[0])
 }
 
-fn expect_suits(rest: Trace, calibration: Calibration, target: F64) {
+fn expect_suits(trace: Trace, calibration: Calibration, target: F64) {
   settings = calibration.settings
-  (jitter, speeds) = rest.replay(settings)
-  expect jitter <= target / rest.unit + 1e-9
-  expect 1.0 / (tau * settings.rest_cutoff) <= rest.seconds() / 10.0 * (1.0 + 1e-12)
+  (jitter, speeds) = trace.replay(settings)
+  expect jitter <= target / trace.unit + 1e-9
+  expect 1.0 / (tau * settings.rest_cutoff) <= trace.seconds() / 10.0 * (1.0 + 1e-12)
 
   // The estimate is the worse of the replay, allowing for the fitted mean, and of white noise.
   lag = calibration.rest_lag_seconds
-  replayed = jitter / (1.0 - 2.0 * lag / rest.seconds()).sqrt()
-  expect (calibration.jitter / rest.unit).is_near(max(replayed, rest.on_white_noise(lag)), 1e-6)
+  replayed = jitter / (1.0 - 2.0 * lag / trace.seconds()).sqrt()
+  expect (calibration.jitter / trace.unit).is_near(max(replayed, trace.on_white_noise(lag)), 1e-6)
 
   // The gain just reaches one of its two limits, and the lag is that of the cutoff at the mean
   // speed.
-  rises = speeds.map(speed => settings.speed_gain * speed * rest.unit / settings.rest_cutoff)
+  rises = speeds.map(speed => settings.speed_gain * speed * trace.unit / settings.rest_cutoff)
   rise = rises.sum() / F64(rises.size)
-  first_rise = settings.speed_gain * rest.first_speed(settings) * rest.unit / settings.rest_cutoff
+  first_rise = settings.speed_gain * trace.first_speed(settings) * trace.unit / settings.rest_cutoff
   share_of_limit = max(rise / 0.25, max(first_rise, rises.max() else panic("it has two samples")))
   is_still = speeds.all(speed => speed == 0.0)
   expect if is_still { settings.speed_gain == 0.0 } else { share_of_limit.is_near(1.0, 1e-6) }
@@ -220,26 +220,26 @@ test "calibration leaves out just the wild readings, and its settings suit the w
   share: u8,
 ) {
   // The unit leaves the glitches room within `max_coordinate`.
-  var rest = Trace.new(dimensions, noise, min(exponent, 35))
+  var trace = Trace.new(dimensions, noise, min(exponent, 35))
   for (at, axis, distance) in glitches {
-    rest.readings[Int(at) % noise.size][Int(axis) % dimensions] += 20.0 * F64(distance)
+    trace.readings[Int(at) % noise.size][Int(axis) % dimensions] += 20.0 * F64(distance)
   }
 
   // No distance from a median is exactly this, so rounding doesn't decide what's wild.
-  rest.max_jump = 2.0 * F64(jump) + 0.123
+  trace.max_jump = 2.0 * F64(jump) + 0.123
 
   // A held reading can make a restart of this limit, though no interval is longer.
   max_gap = ((noise.map(step => Int(step.0)).max() else 0) + 1) * each(1us, 2us)
-  base = Settings { max_gap, max_jump: steady.Distance.of(rest.max_jump * rest.unit) }
+  base = Settings { max_gap, max_jump: steady.Distance.of(trace.max_jump * trace.unit) }
 
-  recording = rest.recording()
-  wild = noise.size - rest.tame().size
+  recording = trace.recording()
+  wild = noise.size - trace.tame().size
   if F64(wild) > F64(noise.size) / 10.0 {
     expect recording.calibrate(0.0, base) fails :too_many_wild
     return
   }
 
-  var target = rest.spread(rest.tame()) * F64(share) / 200.0 * rest.unit
+  var target = trace.spread(trace.tame()) * F64(share) / 200.0 * trace.unit
   calibration = recording.calibrate(target, base) catch :out_of_reach(least) {
     expect least > target
     target = least
@@ -247,7 +247,7 @@ test "calibration leaves out just the wild readings, and its settings suit the w
   }
 
   expect calibration.wild_readings == wild and calibration.settings.max_jump == base.max_jump
-  expect_suits(rest, calibration, target)
+  expect_suits(trace, calibration, target)
 }
 
 test "no stray reading more than doubles the cutoff, and the gain is as high as it may be" (
@@ -258,23 +258,24 @@ test "no stray reading more than doubles the cutoff, and the gain is as high as 
   share: u8,
   hertz: u8,
 ) {
-  rest = Trace.still_but_for(strays, dimensions, count, exponent)
+  trace = Trace.still_but_for(strays, dimensions, count, exponent)
   base = Settings { velocity_cutoff: F64(2).pow(F64(hertz) / 16.0 - 6.0) }
-  target = rest.spread(rest.readings) * F64(share) / 200.0 * rest.unit
-  recording = rest.recording()
+  target = trace.spread(trace.readings) * F64(share) / 200.0 * trace.unit
+  recording = trace.recording()
   calibration = recording.calibrate(target, base) catch :out_of_reach(least) {
     recording.calibrate(least, base)
   }
 
   settings = calibration.settings
-  if rest.readings.all(reading => reading == rest.readings[0]) {
+  if trace.readings.all(reading => reading == trace.readings[0]) {
     expect settings.speed_gain == 0.0
     return
   }
 
-  factors = rest.cutoffs_used(settings).map(cutoff => cutoff / settings.rest_cutoff)
+  factors = trace.cutoffs_used(settings).map(cutoff => cutoff / settings.rest_cutoff)
   mean = factors.sum() / F64(factors.size)
-  first = 1.0 + settings.speed_gain * rest.first_speed(settings) * rest.unit / settings.rest_cutoff
+  first =
+    1.0 + settings.speed_gain * trace.first_speed(settings) * trace.unit / settings.rest_cutoff
   expect first <= 2.0 + 1e-6 and factors.all(factor => factor <= 2.0 + 1e-6)
   expect mean <= 1.25 + 1e-6
 
@@ -288,15 +289,15 @@ test "no suggestion promises less jitter than white noise would leave, at any in
   steps: Steps,
   share: u8,
 ) {
-  rest = Trace.new(dimensions, steps, 0)
-  recording = rest.recording()
+  trace = Trace.new(dimensions, steps, 0)
+  recording = trace.recording()
   calibration = recording.calibrate(
-    rest.spread(rest.readings) * F64(share) / 255.0
+    trace.spread(trace.readings) * F64(share) / 255.0
   ) catch :out_of_reach(least) {
     recording.calibrate(least)
   }
 
-  expect rest.on_white_noise(calibration.rest_lag_seconds) <= calibration.jitter * (1.0 + 1e-9)
+  expect trace.on_white_noise(calibration.rest_lag_seconds) <= calibration.jitter * (1.0 + 1e-9)
 }
 
 test "any recording that's already steady enough gets next to no smoothing" (
@@ -304,11 +305,11 @@ test "any recording that's already steady enough gets next to no smoothing" (
   steps: Steps,
   extra: u8,
 ) {
-  rest = Trace.new(dimensions, steps, 0)
-  target = rest.spread(rest.readings) * (1.02 + F64(extra) / 64.0)
+  trace = Trace.new(dimensions, steps, 0)
+  target = trace.spread(trace.readings) * (1.02 + F64(extra) / 64.0)
   shortest = F64((steps[1..].map(step => Int(step.0)).min() else 0) + 1) / 1e6
 
   // Nothing here is wild or held by a max_jump of 600.
   base = Settings { max_jump: if each(false, true) { 600.0 } else { none } }
-  expect rest.recording().calibrate(target, base).rest_lag_seconds <= 0.0101 * shortest
+  expect trace.recording().calibrate(target, base).rest_lag_seconds <= 0.0101 * shortest
 }

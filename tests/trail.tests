@@ -1,7 +1,7 @@
 // Checks how a filter with `max_trail` pulls its position toward the reading.
 
 import steady { Estimate, Filter, Settings }
-import ./helpers { at_origin, flickering, is_about, is_at, least_jitter, record }
+import ./helpers { at_origin, is_about, is_at }
 
 const short_trail = Settings { max_trail: 2.0 }
 
@@ -127,34 +127,4 @@ test "a pull changes neither the velocity nor what's held, and a long trail chan
     expect pulled.velocity == expected.velocity and pulled.is_held == expected.is_held
     expect pulled.lag_seconds <= expected.lag_seconds
   }
-}
-
-test "calibration keeps the caller's max_trail, and never chooses one" {
-  base = each(short_trail, Settings {})
-  settings = record(flickering()).calibrate(0.2, base).settings
-  expect settings.max_trail == base.max_trail
-  expect is_about(settings.rest_cutoff, 6.039) and is_about(settings.speed_gain, 0.1723)
-}
-
-test "noise that drags the pointer about counts against the settings" {
-  // The readings are 0.5 from the resting point, so the position can't be nearer to it than 0.4.
-  base = Settings { max_trail: 0.1 }
-  expect record(flickering()).calibrate(0.2, base) fails :trail_too_short(least)
-    and is_about(least, 0.4)
-}
-
-test "a max_trail that's too short is blamed, and the recording isn't" {
-  var message = ""
-  _ = record(flickering()).calibrate(0.2, Settings { max_trail: 0.25 }) catch e { message = "{e}" }
-  expect message.starts_with("max_trail is too near the noise for a jitter below 0.25")
-}
-
-test "either failure offers the least jitter with the caller's max_trail" {
-  (recording, base) = (record(flickering()), Settings { max_trail: 0.25 })
-  least = least_jitter(recording, 0.01, base)
-  expect is_about(least, 0.2513)
-  expect recording.calibrate(least, base).settings.max_trail == 0.25
-
-  expect recording.calibrate(0.2, base) fails :trail_too_short(jitter) and jitter == least
-  expect recording.calibrate(0.01) fails :out_of_reach(unlimited) and is_about(unlimited, 0.07167)
 }

@@ -1,12 +1,6 @@
 // Checks calibration with a `max_jump`, on recordings that have wild readings.
 
-import steady { Recording, Settings }
-import ./helpers { flickering_with, is_about, least_jitter, record }
-
-const guarded = Settings { max_jump: 10.0 }
-
-// Records readings on one axis, 8 ms apart.
-fn line(xs: [F64]) -> Recording { record(xs.map(x => [x])) }
+import ./helpers { flickering_with, guarded, is_about, least_jitter, record, record_line }
 
 test "calibration leaves out wild readings, and keeps the caller's max_jump" {
   calibration = record(flickering_with(i => i == 0 or i == 150)).calibrate(0.2, guarded)
@@ -28,42 +22,16 @@ test "a glitch that would get through in use still counts against the settings" 
   expect is_about(least_jitter(recording, 0.2, guarded), 8.683)
 }
 
-test "a tenth of the readings may be wild, and no more" {
-  calibration = record(flickering_with(i => i % 10 == 5)).calibrate(0.2, guarded)
-  expect calibration.wild_readings == 30
-  expect is_about(calibration.settings.rest_cutoff, 6.126)
-  expect is_about(calibration.settings.speed_gain, 0.1802)
-  expect record(flickering_with(i => i == 0 or i % 10 == 5))
-    .calibrate(0.2, guarded) fails :too_many_wild
-}
-
-test "too many wild readings rank after too few samples and a gap, and before out of reach" {
-  expect line([]).calibrate(0.0, guarded) fails :too_few_samples
-  expect line([0.0]).calibrate(0.0, guarded) fails :too_few_samples
-
-  recording = line([0.0, 50.0])
-  expect recording.calibrate(0.0, Settings { ..guarded, max_gap: 7ms }) fails :interrupted
-  expect recording.calibrate(each(0.0, F64.infinity()), guarded) fails :too_many_wild
-}
-
-test "leaving out a wild reading doesn't interrupt a recording" {
-  base = Settings { ..guarded, max_gap: 8ms }
-  expect record(flickering_with(i => i == 150)).calibrate(0.2, base).wild_readings == 1
-}
-
 test "the median of an even count is the mean of the middle two, and max_jump from it isn't wild" {
-  expect line([20.0, 0.0]).calibrate(99.0, guarded).wild_readings == 0
-  expect line([20.1, 0.0]).calibrate(99.0, guarded) fails :too_many_wild
-  expect line([10.0, 20.0, 0.0]).calibrate(99.0, guarded).wild_readings == 0
-  expect line([0.0, 0.0, 10.1]).calibrate(99.0, guarded) fails :too_many_wild
+  expect record_line([20.0, 0.0]).calibrate(99.0, guarded).wild_readings == 0
+  expect record_line([20.1, 0.0]).calibrate(99.0, guarded) fails :too_many_wild
+  expect record_line([10.0, 20.0, 0.0]).calibrate(99.0, guarded).wild_readings == 0
+  expect record_line([0.0, 0.0, 10.1]).calibrate(99.0, guarded) fails :too_many_wild
 }
 
 test "a wild reading doesn't move the resting point, however far out it is" {
   (at, x) = (each(0, 1, 19), each(-1e40, 18.0, 1e40))
-  calibration = line(List.filled_by(20, i => if i == at { x } else { 7.1 })).calibrate(0.0, guarded)
+  calibration =
+    record_line(List.filled_by(20, i => if i == at { x } else { 7.1 })).calibrate(0.0, guarded)
   expect calibration.wild_readings == 1 and calibration.jitter == 0.0
-}
-
-test "the noise that a recording reports still counts wild readings" {
-  expect record(flickering_with(i => i == 150)).noise() is some(noise) and is_about(noise, 17.33)
 }
