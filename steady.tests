@@ -2,6 +2,7 @@
 // `max_trail`.
 
 import math { tau }
+import ./tests/helpers { is_about, run }
 
 // With this cutoff, the time constant is 100 ms.
 const tenth_of_a_second = Settings { rest_cutoff: 10.0 / tau, speed_gain: 0.0 }
@@ -66,6 +67,12 @@ test "a sample is refused for its time first, then its size, then its coordinate
   expect filter.update(0s, [F64.nan()]) fails :time_did_not_advance
   expect filter.update(0s, [F64.nan(), 2.0]) fails :time_did_not_advance
   expect filter.update(1ms, [F64.nan()]) fails :wrong_dimensions
+}
+
+test "each refusal says what was wrong" {
+  expect "{Refusal.time_did_not_advance}" == "the sample's time isn't later than the last one's"
+  expect "{Refusal.wrong_dimensions}" == "the sample has the wrong number of coordinates"
+  expect "{Refusal.bad_coordinate}" == "a coordinate isn't a number from -1e+40 to 1e+40"
 }
 
 test "a coordinate may be as far out as 1e40 and no further, on any axis" {
@@ -188,6 +195,15 @@ test "faster movement is delayed less" {
   delays = [1.0, 10.0, 100.0, 1000.0, 10_000.0].map(v => true_delay(Settings {}, [v], [8ms]))
   for i in 1..delays.size { expect delays[i] < delays[i - 1] }
   expect delays[0] > 0.15 and delays[3] < 0.008
+}
+
+// README.md gives this as a limit.
+test "a sharp turn trails further than steady movement, since the estimated speed dips" {
+  readings = List.filled_by(200, i => [8.0 * F64(min(i, 250 - i)), 0.0])
+  estimates = run(readings, Settings {})
+  trails = List.filled_by(200, i => (estimates[i].position[0] - readings[i][0]).abs())
+  expect is_about(trails[125], 7.579) and is_about(trails[132], 25.22)
+  expect trails.max() == trails[132]
 }
 
 test "a higher speed never gets more smoothing" (

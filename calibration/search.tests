@@ -51,6 +51,15 @@ test "a jitter is reached where two glitches cancel" {
     and 0.01723 <= least <= 1.01 * 0.01723
 }
 
+// Stepping down first finds a cutoff that's steady enough below 19.17 Hz, and passes over this one.
+test "a quicker cutoff is found above the first step that's steady enough" {
+  var readings = List.filled_by(200, i => [500.0 + 0.25 * F64(i % 2), 300.0])
+  readings[111][0] = 506.25
+  readings[171][0] = 496.25
+  settings = record(readings).calibrate(0.388, Settings { max_trail: 2.0 }).settings
+  expect is_about(settings.rest_cutoff, 21.00) and is_about(settings.speed_gain, 0.2090)
+}
+
 type Count = Int where 50 <= it <= 400
 type Glitches = List<(u16, i8)> where it.size <= 3
 

@@ -1,6 +1,6 @@
 // Checks when calibration fails, which failure it gives, and what that offers instead.
 
-import steady { Recording, Settings }
+import steady { CalibrationError, Recording, Settings }
 import ./helpers {
   flickering, flickering_with, guarded, is_about, least_jitter, record, record_line, record_resting,
 }
@@ -88,7 +88,34 @@ test "a jitter that's out of reach is refused, with one that can be had" {
   expect record_resting(4, 1000).calibrate(0.5 * least).jitter <= 0.5 * least
 }
 
+test "a recording that was too short can be added to, and calibrated again" {
+  var recording = Recording.new(2)
+  readings = flickering()
+  for i in 0..50 { recording.add(i * 8ms, readings[i]) }
+  expect is_about(least_jitter(recording, 0.1), 0.1699)
+
+  for i in 50..300 { recording.add(i * 8ms, readings[i]) }
+  settings = recording.calibrate(0.1).settings
+  expect is_about(settings.rest_cutoff, 1.322) and is_about(settings.speed_gain, 0.03771)
+}
+
+test "two samples are enough, but only for a jitter near their noise" {
+  recording = record_line([0.0, 50.0])
+  expect is_about(least_jitter(recording, 0.1), 32.83)
+  settings = recording.calibrate(34.0).settings
+  expect is_about(settings.rest_cutoff, 391.5) and is_about(settings.speed_gain, 0.2390)
+}
+
 test "a pointer that moved while it was recorded isn't called steady" {
   recording = record(List.filled_by(300, i => [F64(i) / 10.0, 0.0]), 10ms)
   expect recording.calibrate(1.0) fails :out_of_reach(_)
+}
+
+test "each failure says what was wrong" {
+  expect "{CalibrationError.too_few_samples}" == "the recording needs at least two samples"
+  expect "{CalibrationError.interrupted}" == "the recording has a gap that's longer than max_gap"
+  expect "{CalibrationError.too_many_wild}"
+    == "over a tenth of the readings are more than max_jump from the median point"
+  expect "{CalibrationError.out_of_reach(0.25)}"
+    == "the recording is too short or unsteady for a jitter below 0.25"
 }

@@ -63,6 +63,13 @@ test "of several far readings in a row, only the first is held" {
   for i, x in [0.0, 0.0, 30.441, 24.529, 20.171, 20.171] { expect is_at(estimates[i], [x, 0.0]) }
 }
 
+// README.md gives this as a limit.
+test "a glitch at a stroke's first sample is output twice" {
+  estimates = run([300.0, 0.0, 0.0, 0.0].map(y => [0.0, y]), guarded)
+  expect held_indexes(estimates) == [1]
+  for i, y in [300.0, 300.0, 30.50, 6.295] { expect is_about(estimates[i].position[1], y) }
+}
+
 test "a gap counts from the last followed reading" {
   var filter = at_origin(guarded)
   expect filter.update(200ms, [50.0, 0.0]).is_held

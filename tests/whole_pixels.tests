@@ -3,7 +3,7 @@
 
 import arrays
 import steady { Filter, Settings }
-import ./helpers { flickering, flickers_where, is_about, least_jitter, pixel, record }
+import ./helpers { flickering, flickers_where, is_about, least_jitter, pixel, record, run }
 
 test "one flicker is smoothed away" {
   calibration = record(flickers_where(i => i == 150)).calibrate(0.02)
@@ -71,6 +71,20 @@ test "a flicker in the first reading lowers the gain too" {
   var filter = Filter.new(2, calibration.settings)
   _ = filter.update(0ms, pixel(false))
   expect is_about(filter.update(8ms, pixel(true)).position[0] - 500.0, 0.3533)
+}
+
+// README.md gives this as a limit.
+test "a new filter that starts on a flicker can show six times the desired jitter" {
+  readings = flickers_where(i => i is 0 | 150)
+  settings = record(readings).calibrate(0.02).settings
+  expect is_about(settings.rest_cutoff, 1.522) and is_about(settings.speed_gain, 0.09293)
+
+  mean = readings.sum(reading => reading[0]) / 300.0
+  squares = run(readings, settings).sum(estimate => {
+    (estimate.position[0] - mean).powi(2) + (estimate.position[1] - 300.0).powi(2)
+  })
+
+  expect is_about((squares / 300.0).sqrt(), 0.1256)
 }
 
 test "a stray first reading counts toward the gain, unless a filter would hold it" {
