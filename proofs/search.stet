@@ -14,6 +14,13 @@ spec fn is_tried(cutoff: F64, seconds: F64, steps: Int) -> Bool {
   1e-14 <= cutoff <= 1e8 and cutoff >= 10.0 / (tau * seconds) * (1.0 - F64(steps + 1) * 1e-14)
 }
 
+spec fn Recording.may_try(self, cutoff: F64, steps: Int) -> Bool {
+  is_tried(cutoff, @duration().float_seconds(), steps)
+}
+
+// Whether no bisection has rounded the best cutoff down yet.
+spec fn Search.best_is_allowed(self) -> Bool { @recording.may_try(@best.settings.rest_cutoff, 0) }
+
 proof fn middle_is_tried(low: F64, high: F64, seconds: F64, steps: Int) {
   require 1e-6 <= seconds <= 1e13, 0 <= steps < 100
   require is_tried(low, seconds, steps), is_tried(high, seconds, steps)
