@@ -7,7 +7,7 @@ pub module
 part recording, calibration
 part calibration/rest, calibration/replay, calibration/trial
 part calibration/search, calibration/survey, calibration/terms
-part proofs/gain, proofs/held, proofs/search, proofs/trail
+part proofs/gain, proofs/held, proofs/replay, proofs/search, proofs/trail
 
 must only panic explicitly
 
@@ -302,6 +302,8 @@ fn Track.held_until(self, time: Duration) -> Estimate {
   Estimate { ..@estimate, lag_seconds, is_held: true }
 }
 
+// Smooths the estimate toward a reading. `Recording.survey` and `Survey.replay_floor` have their
+// own fast copy of the position's smoothing, which has to change with this.
 fn Track.follow(edit self, time: Duration, reading: [F64], settings: Settings) {
   proved require time > @time
   proved require reading.size == @reading.size and samples.is_in_range(reading)
@@ -333,6 +335,7 @@ fn Track.follow(edit self, time: Duration, reading: [F64], settings: Settings) {
 }
 
 // If the position is more than `max_trail` from the reading, pulls it straight in to that distance.
+// `Survey.replay_floor` has its own fast copy of the pull, which has to change with this.
 fn Estimate.pull_within(edit self, max_trail: Distance, reading: [F64]) {
   proved require reading.size == @position.size
   proved require samples.is_in_range(reading) and samples.is_in_range(@position)

@@ -6,7 +6,7 @@ part of steady
 // the speeds that a filter sees in it.
 type Rest { center: List<F64>, noise: F64, wild_readings: Size, speeds: Speeds }
 
-// The mean and the highest of the speeds that a settled filter sees over a recording.
+// The resting speeds, which decide the gain. `peak` counts the first reading, and `mean` doesn't.
 type Speeds { mean: F64, peak: F64 }
 
 // The velocity, and so what's held, doesn't depend on the settings that calibration chooses. So
@@ -87,19 +87,13 @@ fn Recording.noise_around(self, center: [F64], is_wild: [Bool]) -> F64 {
 fn Recording.resting_speeds(self, center: List<F64>, settings: Settings) -> Speeds {
   proved require @samples.size >= 2 and @is_point(center)
 
-  claim identical(result.mean, @replay(center, settings).speeds.mean)
-  claim result.peak == max(@replay(center, settings).speeds.peak, @first_speed(center, settings))
+  claim identical(result.mean, @replay(center, settings).mean_speed)
+  claim result.peak == max(@replay(center, settings).peak_speed, @first_speed(center, settings))
   claim 0.0 <= @first_speed(center, settings) <= result.peak
   claim every i in 0..@samples.size { 0.0 <= @replayed_speed(center, settings, i) <= result.peak }
 
-  var filter = Filter.new(@dimensions, settings)
-  first = {
-    _ = filter.update(@samples[0].time, center)
-    filter.update(@samples[1].time, @samples[0].reading)
-  } catch _ {
-    panic("`add` checked every sample")
-  }
-
-  speeds = @replay(center, settings).speeds
-  Speeds { ..speeds, peak: max(speeds.peak, low_pass.speed(first.velocity)) }
+  var filter = @settled_filter(center, settings)
+  first = filter.feed(@samples[1].time, @samples[0].reading)
+  replay = @replay(center, settings)
+  Speeds { mean: replay.mean_speed, peak: max(replay.peak_speed, low_pass.speed(first.velocity)) }
 }

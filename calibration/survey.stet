@@ -27,12 +27,12 @@ fn Recording.survey(self, rest: Rest, base: Settings) -> Survey {
 
   // Each trial's gain is in proportion to its cutoff.
   gain = rest.speeds.gain_for(1.0)
-  var filter = Filter.new(@dimensions, base), followed = @samples[0].time, moves = List<Move>()
-  for index, sample in @samples {
-    reading = if index == 0 { rest.center } else { sample.reading }
-    estimate = filter.update(sample.time, reading) catch _ { panic("`add` checked every sample") }
+  var filter = @settled_filter(rest.center, base), followed = @samples[0].time
+  var moves: List<Move> = [:stay]
+  for sample in @samples[1..] {
+    estimate = filter.feed(sample.time, sample.reading)
     moves.push(
-      if index == 0 or estimate.is_held {
+      if estimate.is_held {
         :stay
       } else if samples.is_gap(followed, sample.time, base.max_gap) {
         :restart
@@ -95,19 +95,17 @@ fn Survey.first_under(self, allowed: Span, jitter: F64) -> F64? {
 }
 
 // This is the jitter that `try_cutoff` reports, give or take rounding, and is far quicker to find.
-fn Survey.jitter_at(self, cutoff: F64) -> F64 { @floor(Span { low: cutoff, high: cutoff }) }
+fn Survey.jitter_at(self, cutoff: F64) -> F64 { @floor(Span.only(cutoff)) }
 
 // `try_cutoff` reports at least this jitter for every cutoff in the span, give or take rounding.
 fn Survey.floor(self, span: Span) -> F64 {
-  at_rest = Span { low: @rest.speeds.at_rest(span.low), high: @rest.speeds.at_rest(span.high) }
-  max(
-    @replay_floor(span) / (1.0 - @recording.hidden_share(at_rest.high)).sqrt(),
-    @rest.noise * @recording.white_noise_left(at_rest),
-  )
+  @recording.expected_jitter(@replay_floor(span), span, @rest)
 }
 
 // Returns a floor under the replay's jitter. It follows the position at the span's mean cutoff, and
 // keeps a `leeway` that no other cutoff's position is further from it than.
+//
+// For speed, this has its own copy of `Track.follow`'s smoothing and `Estimate.pull_within`'s pull.
 fn Survey.replay_floor(self, span: Span) -> F64 {
   max_trail = @max_trail else F64.infinity()
   mean = (span.low + span.high) / 2.0

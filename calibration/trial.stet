@@ -11,8 +11,9 @@ const max_peak_rise = 1.0
 // The cutoffs from `low` to `high`.
 type Span { low: F64, high: F64 }
 
+fn Span.only(cutoff: F64) -> Span { Span { low: cutoff, high: cutoff } }
+
 // Chooses the gain that suits a cutoff, and works out how the two would do at rest.
-// `Survey.floor` has to measure the jitter in the same way.
 fn Recording.try_cutoff(self, cutoff: F64, rest: Rest, base: Settings) -> Calibration {
   proved require @duration() > 0s and 1e-14 <= cutoff <= 1e8
   proved require spans_ten(@duration().float_seconds(), cutoff)
@@ -29,25 +30,21 @@ fn Recording.try_cutoff(self, cutoff: F64, rest: Rest, base: Settings) -> Calibr
     speed_gain: Gain.of(gain) else panic("a square root is either zero or far from it"),
   }
 
+  replayed = @replay(rest.center, settings).jitter
+  jitter = @expected_jitter(replayed, Span.only(cutoff), rest)
   cutoff_at_rest = rest.speeds.at_rest(cutoff)
-
-  // A replay catches slow noise, such as a hand's tremor.
-  hidden = @hidden_share(cutoff_at_rest)
-  replayed = @replay(rest.center, settings).jitter / (1.0 - hidden).sqrt()
-  prove if not hidden.is_nan() and not replayed.is_nan() {
-    @replay(rest.center, settings).jitter <= replayed
-  } by {
-    prove cutoff_at_rest >= cutoff
-    little_is_hidden(cutoff, cutoff_at_rest, @duration().float_seconds())
-    correction_raises(@replay(rest.center, settings).jitter, hidden)
+  prove jitter.is_nan() or replayed <= jitter by {
+    hidden = @hidden_share(cutoff_at_rest)
+    if not hidden.is_nan() and not replayed.is_nan() {
+      prove cutoff_at_rest >= cutoff
+      little_is_hidden(cutoff, cutoff_at_rest, @duration().float_seconds())
+      correction_raises(replayed, hidden)
+    }
   }
 
-  // A short replay can be steady by luck, so expect no better than on white noise of the same size.
-  on_white_noise =
-    rest.noise * @white_noise_left(Span { low: cutoff_at_rest, high: cutoff_at_rest })
   Calibration {
     settings,
-    jitter: max(replayed, on_white_noise),
+    jitter,
     rest_lag_seconds: low_pass.time_constant(cutoff_at_rest),
     wild_readings: rest.wild_readings,
   }
@@ -64,6 +61,19 @@ fn Speeds.gain_for(self, cutoff: F64) -> F64 {
 
 // Returns what the mean speed raises a cutoff to, with that gain.
 fn Speeds.at_rest(self, cutoff: F64) -> F64 { cutoff + @gain_for(cutoff) * @mean }
+
+// Returns the jitter to expect in use, for a cutoff whose replay had the jitter `replayed`. Given a
+// span of cutoffs and a floor under their replays, it returns a floor under their jitters.
+fn Recording.expected_jitter(self, replayed: F64, cutoffs: Span, rest: Rest) -> F64 {
+  at_rest = Span { low: rest.speeds.at_rest(cutoffs.low), high: rest.speeds.at_rest(cutoffs.high) }
+
+  // A replay catches slow noise, such as a hand's tremor. But a short one can be steady by luck, so
+  // expect no better than on white noise of the same size.
+  max(
+    replayed / (1.0 - @hidden_share(at_rest.high)).sqrt(),
+    rest.noise * @white_noise_left(at_rest),
+  )
+}
 
 // A replay measures from a center that was fitted to the same readings, which hides about this
 // share of the squared jitter.

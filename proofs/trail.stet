@@ -41,14 +41,6 @@ spec fn is_inside(point: [F64], size: F64) -> Bool {
 // The law is for these sizes, whose squares the prover can follow.
 spec fn is_in_scale(max_trail: F64, size: F64) -> Bool { 1e-15 <= max_trail <= size <= 1e20 }
 
-proof fn no_distance(point: [F64]) {
-  require is_inside(point, 1e20)
-
-  claim method.squares_between(point, point) == 0.0
-
-  if point.size > 0 { no_distance(point[..point.size - 1]) }
-}
-
 // The most that one axis's rounding adds to the squared distance.
 spec fn axis_error(max_trail: F64, size: F64) -> F64 { 1e-13 * size * (max_trail + 1e-14 * size) }
 
