@@ -1,14 +1,13 @@
-// Laws about what a user sees. `Filter.update` is proved to follow the method's formulas, and these
-// show that the formulas do no harm.
+// The laws that users are promised, beyond the claims on each function. They're about smoothing,
+// the trail, held readings and calibration, in that order. Their lemmas are in proofs/.
 
-part proofs/rounding
+part proofs/rounding, proofs/trail
 
 import math { tau }
 import ./low_pass { is_between }
 import ./method
-import ./steady { Estimate, Filter, Jitter, Recording, Settings }
-
-pub data Sample { time: Duration, reading: List<F64> }
+import ./samples { Sample }
+import ./steady { Dimensions, Estimate, Filter, Jitter, Recording, Settings }
 
 // The samples weren't followed and held in the order that a law is about.
 type OtherOrder {}
@@ -163,6 +162,78 @@ pub proof fn faster_is_smoothed_less(settings: Settings, seconds: F64, slow: F64
     method.cutoff(settings.rest_cutoff, settings.speed_gain, slow),
     method.cutoff(settings.rest_cutoff, settings.speed_gain, fast),
   )
+}
+
+// The pointer never trails a followed reading by more than `max_trail`, whatever came before and
+// whenever that was set. Rounding is allowed for as a share of `size`, which is any bound on
+// `max_trail` and the new reading's coordinates.
+pub fn never_trails_further(filter: Filter, sample: Sample, max_trail: F64, size: F64) -> Estimate {
+  proved require filter.settings.max_trail is some(limit) and identical(F64(limit), max_trail)
+  proved require is_in_scale(max_trail, size) and is_inside(sample.reading, size)
+  proved require filter.dimensions <= 1_000_000
+  proved require filter.estimate() is not some(before) or is_inside(before.position, 1e20)
+
+  claim if succeeds and not result.is_held {
+    is_near_enough(result.position, sample.reading, max_trail, size)
+  }
+
+  var running = copy filter
+  after = running.update(sample.time, sample.reading)
+  if after.is_held { return after }
+  if filter.track is some(last)
+      and not samples.is_gap(last.time, sample.time, filter.settings.max_gap) {
+    prove low_pass.speed(after.velocity) >= 0.0
+    proof following_ends_within(after, last, sample, filter.settings, max_trail, size)
+  } else {
+    proof steady.no_distance(sample.reading)
+  }
+
+  after
+}
+
+spec fn is_near_enough(position: [F64], reading: [F64], max_trail: F64, size: F64) -> Bool {
+  method.squares_between(position, reading).sqrt() <= max_trail + F64(reading.size) * 1e-13 * size
+}
+
+spec fn is_inside(point: [F64], size: F64) -> Bool {
+  every x in point { x.abs() <= size }
+}
+
+// That law is for these sizes, whose squares the prover can follow.
+spec fn is_in_scale(max_trail: F64, size: F64) -> Bool { 1e-15 <= max_trail <= size <= 1e20 }
+
+// The pointer never freezes: of two accepted samples in a row, at least one is followed. That's so
+// even if the settings change between them, and a refused sample changes nothing.
+pub fn never_freezes(filter: Filter, first: Sample, settings: Settings, second: Sample) -> Bool {
+  claim if succeeds { result }
+
+  var running = copy filter
+  before = running.update(first.time, first.reading)
+  running.settings = settings
+  after = running.update(second.time, second.reading)
+  not (before.is_held and after.is_held)
+}
+
+// A held reading leaves no trace. A filter without `max_jump` that's fed only the followed readings
+// accepts each one, and gives exactly the same estimate. Each sample may have settings of its own.
+pub fn leaves_no_trace(dimensions: Dimensions, steps: [(Settings, Sample)]) -> ProofOnly<Bool> {
+  claim succeeds and result
+
+  var filter = Filter.new(dimensions), plain = Filter.new(dimensions)
+  spec var agrees = true
+  for (settings, sample) in steps {
+    invariant agrees and filter.dimensions == plain.dimensions
+    invariant identical(filter.track, plain.track) and plain.latest is :near
+
+    filter.settings = settings
+    plain.settings = Settings { ..settings, max_jump: none }
+    estimate = filter.update(sample.time, sample.reading) catch _ { continue }
+    if estimate.is_held { continue }
+    expected = plain.update(sample.time, sample.reading)
+    spec agrees = agrees and identical(estimate, expected)
+  }
+
+  proof_only(agrees)
 }
 
 // The recording is only blamed for a jitter that the same call without `max_trail` can't reach, and

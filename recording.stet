@@ -11,8 +11,6 @@ pub type Recording { pub readonly dimensions: Dimensions, samples: List<Sample> 
     every i in 0..j { @samples[i].time < @samples[j].time }
   }
 
-type Sample { time: Duration, reading: List<F64> }
-
 pub fn Recording.new(dimensions: Dimensions) -> Recording {
   claim result.dimensions == dimensions and result.samples.is_empty()
 

@@ -1,9 +1,11 @@
-// Decides which samples are accepted.
+// Says what a sample is, and decides which are accepted.
 
 // This is above every finite F32, and low enough that a squared speed can't overflow an F64.
 pub const max_coordinate = 1e40
 
 pub type Dimensions = Size where it >= 1
+
+pub data Sample { time: Duration, reading: List<F64> }
 
 // Why a sample was refused.
 pub type Refusal =

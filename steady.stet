@@ -7,14 +7,14 @@ pub module
 part recording, calibration
 part calibration/rest, calibration/replay, calibration/trial
 part calibration/search, calibration/survey, calibration/terms
-part proofs/gain, proofs/held, proofs/replay, proofs/search, proofs/trail
+part proofs/gain, proofs/replay, proofs/search
 
 must only panic explicitly
 
 import math { tau }
 import ./low_pass { is_between, squared_distance }
 import ./method
-import ./samples
+import ./samples { Sample }
 
 // The furthest from zero that a coordinate may be.
 pub const max_coordinate = samples.max_coordinate
@@ -75,20 +75,25 @@ pub type Filter {
   // These may be changed at any time, and apply from the next sample.
   pub settings: Settings,
   pub readonly dimensions: Dimensions,
-  track: Track?,
-  latest: Verdict,
+  // The laws in proved.stet read these two.
+  internal readonly track: Track?,
+  internal readonly latest: Verdict,
 }
   claim if @track is some(track) { track.reading.size == @dimensions }
   claim if @latest is :held(time) { @track is some(track) and track.time < time }
 
 // What a filter made of an accepted sample.
-type Verdict =
+internal type Verdict =
   | near            // It wasn't far, so it was followed. A filter with no samples says this too.
   | held(Duration)  // It was far. Only its time is kept.
   | far_again       // It was far, and so was the one before, so it was followed.
 
 // The last reading that was followed, and the estimate that it gave.
-type Track { time: Duration, reading: List<F64>, estimate: Estimate }
+internal type Track {
+  internal readonly time: Duration,
+  reading: List<F64>,
+  internal readonly estimate: Estimate,
+}
   claim not @estimate.is_held
   claim @estimate.position.size == @reading.size and @estimate.velocity.size == @reading.size
   claim samples.is_in_range(@reading) and samples.is_in_range(@estimate.position)
@@ -208,7 +213,7 @@ spec fn jumps(last: Track, time: Duration, reading: [F64], settings: Settings) -
 }
 
 // Whether `next` is what the method makes of a sample that comes within the gap limit of `last`.
-spec fn follows(
+internal spec fn follows(
   next: Estimate,
   last: Track,
   time: Duration,

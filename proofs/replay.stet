@@ -15,7 +15,7 @@ proof fn starts_still(recording: Recording, center: List<F64>, settings: Setting
   }
 }
 
-proof fn no_distance(point: [F64]) {
+internal proof fn no_distance(point: [F64]) {
   require samples.is_in_range(point)
 
   claim method.squares_between(point, point) == 0.0

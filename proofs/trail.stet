@@ -1,45 +1,7 @@
-// The law that `max_trail` is for, and lemmas about the rounding in a pull. They bound the squared
-// distance, one axis at a time.
+// Lemmas for `never_trails_further`, about the rounding in a pull. They bound the squared distance,
+// one axis at a time.
 
-part of steady
-
-// The pointer never trails a followed reading by more than `max_trail`, whatever came before and
-// whenever that was set. Rounding is allowed for as a share of `size`, which is any bound on
-// `max_trail` and the new reading's coordinates.
-fn never_trails_further(filter: Filter, sample: Sample, max_trail: F64, size: F64) -> Estimate {
-  proved require filter.settings.max_trail is some(limit) and identical(F64(limit), max_trail)
-  proved require is_in_scale(max_trail, size) and is_inside(sample.reading, size)
-  proved require filter.dimensions <= 1_000_000
-  proved require filter.estimate() is not some(before) or is_inside(before.position, 1e20)
-
-  claim if succeeds and not result.is_held {
-    is_near_enough(result.position, sample.reading, max_trail, size)
-  }
-
-  var running = copy filter
-  after = running.update(sample.time, sample.reading)
-  if after.is_held { return after }
-  if filter.track is some(last)
-      and not samples.is_gap(last.time, sample.time, filter.settings.max_gap) {
-    prove low_pass.speed(after.velocity) >= 0.0
-    proof following_ends_within(after, last, sample, filter.settings, max_trail, size)
-  } else {
-    proof no_distance(sample.reading)
-  }
-
-  after
-}
-
-spec fn is_near_enough(position: [F64], reading: [F64], max_trail: F64, size: F64) -> Bool {
-  method.squares_between(position, reading).sqrt() <= max_trail + F64(reading.size) * 1e-13 * size
-}
-
-spec fn is_inside(point: [F64], size: F64) -> Bool {
-  every x in point { x.abs() <= size }
-}
-
-// The law is for these sizes, whose squares the prover can follow.
-spec fn is_in_scale(max_trail: F64, size: F64) -> Bool { 1e-15 <= max_trail <= size <= 1e20 }
+part of proved
 
 // The most that one axis's rounding adds to the squared distance.
 spec fn axis_error(max_trail: F64, size: F64) -> F64 { 1e-13 * size * (max_trail + 1e-14 * size) }
@@ -50,13 +12,14 @@ spec fn shrunk(squares: F64, kept: F64) -> F64 { kept * (kept * squares) }
 // Smoothing either leaves the position near enough, or is followed by a pull.
 proof fn following_ends_within(
   after: Estimate,
-  last: Track,
+  last: steady.Track,
   sample: Sample,
   settings: Settings,
   max_trail: F64,
   size: F64,
 ) {
-  require follows(after, last, sample.time, sample.reading, settings), sample.time > last.time
+  require steady.follows(after, last, sample.time, sample.reading, settings),
+    sample.time > last.time
   require settings.max_trail is some(limit) and identical(F64(limit), max_trail)
   require is_in_scale(max_trail, size), is_inside(sample.reading, size)
   require is_inside(last.estimate.position, 1e20), 1 <= sample.reading.size <= 1_000_000
@@ -136,19 +99,24 @@ proof fn squares_are_bounded(a: [F64], b: [F64]) {
   if a.size > 0 {
     last = a.size - 1
     squares_are_bounded(a[..last], b[..last])
-    one_more_square(method.squares_between(a[..last], b[..last]), a[last], b[last], last, 1e41)
+    one_more_square(method.squares_between(a[..last], b[..last]), a[last], b[last], last)
   }
 }
 
-proof fn one_more_square(total: F64, a: F64, b: F64, count: Int, most: F64) {
-  require 0 <= count <= 1_000_000, 1e41 <= most <= 1e42, 0.0 <= total <= F64(count) * most
+proof fn one_more_square(total: F64, a: F64, b: F64, count: Int) {
+  require 0 <= count <= 1_000_000, 0.0 <= total <= F64(count) * 1e41
   require a.abs() <= 1e20, b.abs() <= 1e20
 
-  claim 0.0 <= total + (a - b) * (a - b) <= F64(count + 1) * most
+  claim 0.0 <= total + (a - b) * (a - b) <= F64(count + 1) * 1e41
 
-  prove 0.0 <= (a - b) * (a - b) <= 0.5 * most
-  prove F64(count + 1) * most >= F64(count) * most + 0.99 * most
-  prove 0.0 <= F64(count) * most <= 2e6 * most
+  prove 0.0 <= (a - b) * (a - b) <= 0.5e41
+
+  // The prover can't follow this sum's rounding with a constant so large, but it can with a range.
+  prove every most: F64 {
+    if 1e41 <= most <= 1e42 and total <= F64(count) * most {
+      total + (a - b) * (a - b) <= F64(count + 1) * most
+    }
+  }
 }
 
 proof fn shrinks_to_limit(squares: F64, max_trail: F64) {

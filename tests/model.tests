@@ -3,10 +3,10 @@
 import math { tau }
 import steady { Estimate, Filter, Settings }
 
-data Sample { ms: Int, position: List<F64> }
+data ModelSample { ms: Int, position: List<F64> }
 
 // Returns each sample's share of a low-pass filter's last output.
-fn shares(stroke: [Sample], cutoff: F64) -> List<F64> {
+fn shares(stroke: [ModelSample], cutoff: F64) -> List<F64> {
   var result: List<F64> = [1.0]
   for i in 1..stroke.size {
     turn = tau * cutoff * F64(stroke[i].ms - stroke[i - 1].ms) / 1000.0
@@ -21,9 +21,11 @@ fn average(shares: [F64], value: fn(Int) -> F64) -> F64 {
   List.filled_by(shares.size, i => shares[i] * value(i)).sum()
 }
 
-fn axes(stroke: [Sample]) -> List<Int> { List.filled_by(stroke[0].position.size, axis => axis) }
+fn axes(stroke: [ModelSample]) -> List<Int> {
+  List.filled_by(stroke[0].position.size, axis => axis)
+}
 
-fn model_velocity(stroke: [Sample], settings: Settings) -> List<F64> {
+fn model_velocity(stroke: [ModelSample], settings: Settings) -> List<F64> {
   weights = shares(stroke, settings.velocity_cutoff)
   axes(stroke).map(axis => average(weights, i => {
     if i == 0 { return 0.0 }
@@ -34,7 +36,7 @@ fn model_velocity(stroke: [Sample], settings: Settings) -> List<F64> {
 
 // Returns each sample's share of the last position. Where the average is more than `max_trail` from
 // a reading, the older samples give up part of their shares to it.
-fn position_shares(stroke: [Sample], cutoffs: [F64], max_trail: F64) -> List<F64> {
+fn position_shares(stroke: [ModelSample], cutoffs: [F64], max_trail: F64) -> List<F64> {
   var result: List<F64> = [1.0]
   for i in 1..stroke.size {
     turn = tau * cutoffs[i] * F64(stroke[i].ms - stroke[i - 1].ms) / 1000.0
@@ -52,7 +54,7 @@ fn position_shares(stroke: [Sample], cutoffs: [F64], max_trail: F64) -> List<F64
 
 // Keeps no state, and works everything out as averages over the samples that were followed since
 // the last restart. `now` is the time of the last sample that was accepted.
-fn model(stroke: [Sample], now: Int, settings: Settings) -> Estimate {
+fn model(stroke: [ModelSample], now: Int, settings: Settings) -> Estimate {
   cutoffs = List.filled_by(stroke.size, i => {
     settings.rest_cutoff + settings.speed_gain * length(model_velocity(stroke[..i + 1], settings))
   })
@@ -74,7 +76,7 @@ fn length(vector: [F64]) -> F64 {
 
 // Returns how far a sample is beyond what `max_jump` and the speed allow, given the readings that
 // were followed since the last restart. It's far if that's positive.
-fn excess(stroke: [Sample], sample: Sample, settings: Settings) -> F64 {
+fn excess(stroke: [ModelSample], sample: ModelSample, settings: Settings) -> F64 {
   last = stroke.last() else return -F64.infinity()
   max_jump = settings.max_jump else return -F64.infinity()
   distance = length(axes(stroke).map(axis => sample.position[axis] - last.position[axis]))
@@ -111,7 +113,10 @@ test "the filter agrees with averages over the whole stroke" (
     },
   }
 
-  var filter = Filter.new(dimensions, settings), stroke = List<Sample>(), now = 0, was_far = false
+  var filter = Filter.new(dimensions, settings)
+  var stroke = List<ModelSample>()
+  var now = 0
+  var was_far = false
   for step in steps {
     :sample(interval, coordinates) = step else {
       filter.reset()
@@ -121,7 +126,7 @@ test "the filter agrees with averages over the whole stroke" (
     }
 
     position = coordinates[..dimensions].map(x => F64(x))
-    sample = Sample { ms: now + interval, position }
+    sample = ModelSample { ms: now + interval, position }
     if interval <= 0 and not stroke.is_empty() {
       expect filter.update(sample.ms * 1ms, sample.position) fails :time_did_not_advance
       continue
