@@ -64,7 +64,9 @@ fn Speeds.at_rest(self, cutoff: F64) -> F64 { cutoff + @gain_for(cutoff) * @mean
 
 // Returns the jitter to expect in use, for a cutoff whose replay had the jitter `replayed`. Given a
 // span of cutoffs and a floor under their replays, it returns a floor under their jitters.
-fn Recording.expected_jitter(self, replayed: F64, cutoffs: Span, rest: Rest) -> F64 {
+//
+// Without `inline`, calibration does about 1% more work.
+inline fn Recording.expected_jitter(self, replayed: F64, cutoffs: Span, rest: Rest) -> F64 {
   at_rest = Span { low: rest.speeds.at_rest(cutoffs.low), high: rest.speeds.at_rest(cutoffs.high) }
 
   // A replay catches slow noise, such as a hand's tremor. But a short one can be steady by luck, so
