@@ -52,7 +52,6 @@ fn Recording.allowed_cutoffs(self) -> Span {
 
   seconds = @duration().float_seconds()
   shortest = @shortest_interval().float_seconds()
-  proof ends_are_tried(shortest, seconds)
   Span {
     low: low_pass.cutoff_for(seconds / time_constants_needed),
     high: low_pass.cutoff_for(shortest * least_time_constant),

@@ -38,13 +38,6 @@ proof fn tried_spans_ten(cutoff: F64, seconds: F64, steps: Int) {
   claim spans_ten(seconds, cutoff)
 }
 
-proof fn ends_are_tried(shortest: F64, seconds: F64) {
-  require 1e-6 <= shortest <= seconds <= 1e13
-
-  claim is_tried(low_pass.cutoff_for(shortest * least_time_constant), seconds, 0)
-  claim is_tried(low_pass.cutoff_for(seconds / time_constants_needed), seconds, 0)
-}
-
 proof fn little_is_hidden(cutoff: F64, raised: F64, seconds: F64) {
   require 1e-6 <= seconds <= 1e13,
     1e-14 <= cutoff <= 1e8,

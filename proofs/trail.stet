@@ -109,8 +109,6 @@ proof fn one_more_square(total: F64, a: F64, b: F64, count: Int) {
 
   claim 0.0 <= total + (a - b) * (a - b) <= F64(count + 1) * 1e41
 
-  prove 0.0 <= (a - b) * (a - b) <= 0.5e41
-
   // The prover can't follow this sum's rounding with a constant so large, but it can with a range.
   prove every most: F64 {
     if 1e41 <= most <= 1e42 and total <= F64(count) * most {
