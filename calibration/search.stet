@@ -91,8 +91,8 @@ fn Search.consider(edit self, cutoff: F64) -> Bool {
   is_better
 }
 
-// Steps down from the highest cutoff to the first that's steady enough, or else to the lowest. That
-// leaves the survey little to find, but promises nothing, since a step can pass over a dip.
+// Steps down from the highest cutoff to the first that's steady enough, or else to the lowest,
+// which no other stage is sure to try. A step can pass over a dip, which the next two stages find.
 fn Search.step_down(edit self) {
   proved require @best_is_allowed()
 
