@@ -1,7 +1,6 @@
 // Checks calibration on a screen that reports whole pixels, where a resting finger gives the same
 // reading over and over, with a flicker to the next pixel now and then.
 
-import arrays
 import steady { Filter, Settings }
 import ./helpers { flickering, flickers_where, is_about, least_jitter, pixel, record, run }
 
@@ -46,10 +45,8 @@ test "a flicker lowers the gain even if the pointer is already steady enough" {
 }
 
 test "a flicker counts on any axis and in any unit" {
-  recording = record(List.filled_by(300, i => {
-    arrays.map([500.0, 300.0, if i == 150 { 201.0 } else { 200.0 }], x => x / 4096.0)
-  }))
-
+  depths = List.filled_by(300, i => if i == 150 { 201.0 } else { 200.0 })
+  recording = record(depths.map(z => [500.0 / 4096.0, 300.0 / 4096.0, z / 4096.0]))
   settings = recording.calibrate(0.02 / 4096.0).settings
   expect is_about(settings.rest_cutoff, 1.478)
   expect is_about(settings.speed_gain, 369.6)
